@@ -1,0 +1,159 @@
+// Everywhere that dough can be, and the only ways that it moves from one place to another.
+import ./dough { Dough, handling }
+import ./rolling { SheetSquares, max_sheet_squares }
+import ./shapes { Cut, Shape }
+import ./sheet { Sheet }
+
+pub const batch_squares = 48
+
+pub data Cookie { shape: Shape, squares: Size, toughness: Size }
+
+// The numbers all count squares of dough. `marketed` counts those in cookies that went to market.
+pub type Kitchen {
+  pub readonly mixed: Size = 0,
+  pub readonly fresh: Size = 0,
+  pub readonly board: Sheet? = none,
+  pub readonly bowl: Dough = Dough {},
+  pub readonly rack: List<Cookie> = [],
+  pub readonly marketed: Size = 0,
+  pub readonly trashed: Size = 0,
+}
+  // Every square that was ever mixed is somewhere.
+  claim @mixed
+    == @fresh
+      + squares_on(@board)
+      + @bowl.squares
+      + @rack.sum(cookie => cookie.squares)
+      + @marketed
+      + @trashed
+
+pub table Refusal | message: Str {
+  board_in_use    | "There's a sheet on the board. Bake it first."
+  no_sheet        | "There's no sheet on the board. Roll one out first."
+  no_such_cut     | "There's no such cut to lift."
+  too_few_scraps  | "There aren't enough scraps in the bowl."
+  too_few_fresh   | "There isn't enough fresh dough. Mix a batch first."
+  sheet_size      | "A sheet takes from 4 to 64 squares of dough."
+}
+
+pub fn squares_on(board: Sheet?) -> Size { board?.outline.size else 0 }
+
+pub fn Kitchen.new() -> Kitchen { Kitchen {} }
+
+pub fn Kitchen.mix(edit self) {
+  claim @mixed == old @mixed + batch_squares and @fresh == old @fresh + batch_squares
+
+  @mixed += batch_squares
+  @fresh += batch_squares
+}
+
+pub fn Kitchen.roll(edit self, scraps: Size, fresh: Size, seed: Int) {
+  claim succeeds
+    == (old @board is none
+      and scraps <= old @bowl.squares
+      and fresh <= old @fresh
+      and 4 <= scraps + fresh <= 64)
+  claim if fails { identical(self, old self) }
+  claim if succeeds {
+    squares_on(@board) == scraps + fresh and @fresh == old @fresh - fresh
+  }
+
+  // A sheet of scraps is tougher than they were, and a blend keeps all of their toughness.
+  claim if succeeds and scraps > 0 and @board is some(sheet) {
+    (fresh > 0 or sheet.toughness > old @bowl.toughness)
+      and sheet.toughness * (scraps + fresh) > old @bowl.toughness * scraps
+  }
+
+  claim @bowl.toughness == old @bowl.toughness
+
+  if @board is not none { fail Refusal.board_in_use }
+  if scraps > @bowl.squares { fail Refusal.too_few_scraps }
+  if fresh > @fresh { fail Refusal.too_few_fresh }
+  squares = SheetSquares.of(scraps + fresh) else fail Refusal.sheet_size
+
+  piece = dough.rolled(Dough { squares: scraps, toughness: @bowl.toughness }, fresh)
+  @board = Sheet(rolling.outline(squares, seed), piece.toughness)
+  @bowl.squares -= scraps
+  @fresh -= fresh
+}
+
+pub fn Kitchen.stamp(edit self, cut: Cut) {
+  claim if fails { identical(self, old self) }
+  claim @board?.toughness == (old @board)?.toughness
+
+  edit sheet = @board else fail Refusal.no_sheet
+  sheet.stamp(cut)
+}
+
+// Lifts the cut at `index`, or else the latest.
+pub fn Kitchen.lift(edit self, index: Size?) {
+  claim if fails { identical(self, old self) }
+  claim @board?.toughness == (old @board)?.toughness
+
+  edit sheet = @board else fail Refusal.no_sheet
+  at = index else (sheet.cuts.size - 1)
+  if not (0 <= at < sheet.cuts.size) { fail Refusal.no_such_cut }
+  sheet.lift(at)
+}
+
+// Bakes each cut, and puts what's left of the sheet in the scrap bowl.
+pub fn Kitchen.bake(edit self) {
+  claim succeeds == (old @board is not none)
+  claim if fails { identical(self, old self) }
+  claim @board is none and @trashed == old @trashed
+  claim if old @board is some(sheet) {
+    @rack == old @rack + cookies_from(sheet)
+      and @bowl.squares == old @bowl.squares + sheet.uncut.size
+      and handling(@bowl) >= handling(old @bowl) + sheet.uncut.size * sheet.toughness
+  }
+
+  sheet = @board else fail Refusal.no_sheet
+  @rack.append(cookies_from(sheet))
+  @bowl = @bowl.blended(sheet.scraps())
+  @board = none
+}
+
+fn cookies_from(sheet: Sheet) -> List<Cookie> {
+  claim result.size == sheet.cuts.size
+  claim every cookie in result { cookie.toughness == sheet.toughness }
+
+  sheet.cuts.map(cut => Cookie {
+    shape: cut.shape,
+    squares: cut.spots.size,
+    toughness: sheet.toughness,
+  })
+}
+
+pub fn Kitchen.trash_scraps(edit self) {
+  claim if fails { identical(self, old self) }
+  claim @bowl.squares == 0 and @trashed == old @trashed + old @bowl.squares
+
+  if @bowl.squares == 0 { fail Refusal.too_few_scraps }
+  @trashed += @bowl.squares
+  @bowl = Dough {}
+}
+
+pub fn Kitchen.rest_overnight(edit self) {
+  claim if fails { identical(self, old self) }
+  claim @bowl.squares == old @bowl.squares and @bowl.toughness >= old @bowl.toughness
+
+  if @board is not none { fail Refusal.board_in_use }
+  @bowl = @bowl.after_a_night()
+}
+
+// Returns the week's cookies. Raw dough won't keep until next week, so it goes in the trash.
+pub fn Kitchen.pack_for_market(edit self) -> List<Cookie> {
+  claim if fails { identical(self, old self) }
+  claim if succeeds { result == old @rack and @rack.is_empty() }
+  claim if succeeds { @mixed == @marketed + @trashed }
+  claim if succeeds {
+    @marketed == old @marketed + result.sum(cookie => cookie.squares)
+  }
+
+  if @board is not none { fail Refusal.board_in_use }
+  @trashed += @fresh + @bowl.squares
+  @fresh = 0
+  @bowl = Dough {}
+  @marketed += @rack.sum(cookie => cookie.squares)
+  replace(edit @rack, [])
+}
