@@ -1,0 +1,131 @@
+// The stall: its money, its cutters and its hours, and what each of the player's actions costs.
+import random
+import ./kitchen { Kitchen }
+import ./rolling { max_sheet_squares }
+import ./shapes { Cut, Shape, Spot, Turn }
+
+pub const starting_cents = 2000
+pub const batch_cents = 500
+
+pub table Day | title: Str         | hours: Size {
+  friday      | "Friday"           | 4
+  saturday    | "Saturday morning" | 3
+}
+
+// An amount of dough that's left out means as much as there is, or as will fit on a sheet.
+pub type Action =
+  | buy(Shape)
+  | mix
+  | roll(fresh: Size?)
+  | reroll(scraps: Size?)
+  | blend(scraps: Size?, fresh: Size?)
+  | stamp(Shape, Spot, Turn)
+  | lift(Size?)
+  | bake
+  | trash
+  | sleep
+
+pub type Refusal =
+  | no_cutter(Shape)
+  | has_cutter(Shape)
+  | cant_afford(Shape)
+  | out_of_hours(Day)
+  | market_is_today
+
+// `cents` is below zero while the stall owes the miller for dough.
+pub type Game {
+  seed: u32,
+  pub readonly week: Int = 1,
+  pub readonly day: Day = :friday,
+  pub readonly hours: Size = Day.friday.hours,
+  pub readonly cents: Int = starting_cents,
+  pub readonly cutters: List<Shape> = [:square],
+  pub readonly kitchen: Kitchen,
+}
+
+pub fn Game.new(seed: u32) -> Game { Game { seed, kitchen: Kitchen() } }
+
+pub fn Game.act(edit self, action: Action) {
+  // An action that's refused costs nothing.
+  claim if fails { identical(self, old self) }
+
+  match action {
+    :buy(shape) => @buy(shape)
+    :mix => @mix()
+    :roll(fresh) => @roll_fresh(fresh)
+    :reroll(scraps) => @reroll(scraps)
+    :blend(scraps, fresh) => @blend(scraps, fresh)
+    :stamp(shape, spot, turn) => @stamp(shape, spot, turn)
+    :lift(index) => @kitchen.lift(index)
+    :bake => @kitchen.bake()
+    :trash => @kitchen.trash_scraps()
+    :sleep => @sleep()
+  }
+}
+
+fn Game.buy(edit self, shape: Shape) {
+  if @cutters.has(shape) { fail Refusal.has_cutter(shape) }
+  if @cents < shape.cutter_cents { fail Refusal.cant_afford(shape) }
+  @cents -= shape.cutter_cents
+  @cutters.push(shape)
+}
+
+// The miller gives credit, so that a player with no money can still bake.
+fn Game.mix(edit self) {
+  if @hours == 0 { fail Refusal.out_of_hours(@day) }
+  @kitchen.mix()
+  @cents -= batch_cents
+  @hours -= 1
+}
+
+fn Game.roll_fresh(edit self, fresh: Size?) {
+  @check_ready_to_roll()
+  if @kitchen.fresh == 0 { fail kitchen.Refusal.too_few_fresh }
+  @roll(0, fresh else min(@kitchen.fresh, max_sheet_squares))
+}
+
+fn Game.reroll(edit self, scraps: Size?) {
+  @check_ready_to_roll()
+  if @kitchen.bowl.squares == 0 { fail kitchen.Refusal.too_few_scraps }
+  @roll(scraps else min(@kitchen.bowl.squares, max_sheet_squares), 0)
+}
+
+// Unless the player says otherwise, a blend has room for a whole batch of fresh dough.
+fn Game.blend(edit self, scraps: Size?, fresh: Size?) {
+  @check_ready_to_roll()
+  if @kitchen.bowl.squares == 0 { fail kitchen.Refusal.too_few_scraps }
+  if @kitchen.fresh == 0 { fail kitchen.Refusal.too_few_fresh }
+
+  room_for_scraps = max_sheet_squares - min(@kitchen.fresh, kitchen.batch_squares)
+  scrap_squares = scraps else min(@kitchen.bowl.squares, room_for_scraps)
+  room_for_fresh = Size.of(max_sheet_squares - scrap_squares) else fail kitchen.Refusal.sheet_size
+  @roll(scrap_squares, fresh else min(@kitchen.fresh, room_for_fresh))
+}
+
+fn Game.check_ready_to_roll(self) {
+  if @kitchen.board is not none { fail kitchen.Refusal.board_in_use }
+  if @hours == 0 { fail Refusal.out_of_hours(@day) }
+}
+
+fn Game.roll(edit self, scraps: Size, fresh: Size) {
+  require @hours > 0
+
+  var luck = @luck()
+  @kitchen.roll(scraps, fresh, seed: luck.below(1 << 32))
+  @hours -= 1
+}
+
+fn Game.stamp(edit self, shape: Shape, spot: Spot, turn: Turn) {
+  if not @cutters.has(shape) { fail Refusal.no_cutter(shape) }
+  @kitchen.stamp(Cut(shape, turn, spot))
+}
+
+fn Game.sleep(edit self) {
+  if @day is :saturday { fail Refusal.market_is_today }
+  @kitchen.rest_overnight()
+  @day = :saturday
+  @hours = Day.saturday.hours
+}
+
+// Each hour of the season has its own random numbers, so a seed always gives the same game.
+fn Game.luck(self) -> random.Rng { random.stream(@seed, @week * 100 + Int(@day) * 10 + @hours) }

@@ -1,0 +1,51 @@
+import ./dough { Dough }
+
+const middle = Spot { column: 3, row: 3 }
+
+fn after(actions: [Action]) -> Game {
+  var game = Game(1)
+  for action in actions { game.act(action) }
+  game
+}
+
+fn Game.sheet_dough(self) -> Dough? { @kitchen.board?.scraps() }
+
+test "a cutter has to be bought, once, with money in hand" {
+  var game = after([:mix, :roll(none)])
+  expect game.act(:stamp(:star, middle, :up)) fails Refusal.no_cutter(:star)
+  game.act(:buy(:star))
+  game.act(:stamp(:star, middle, :up))
+  expect game.cents == 1000
+  expect game.act(:buy(:star)) fails Refusal.has_cutter(:star)
+  expect game.act(:buy(:swan)) fails Refusal.cant_afford(:swan)
+}
+
+test "the miller gives credit" { expect after([:buy(:swan), :mix, :mix]).cents == -500 }
+
+test "mixing and rolling take an hour each, and the rest is free" {
+  var game = after([:mix, :roll(none), :bake, :mix, :roll(none)])
+  game.act(:stamp(:square, middle, :up))
+  game.act(:bake)
+  expect game.act(each(Action.mix, Action.reroll(none))) fails Refusal.out_of_hours(:friday)
+  game.act(:sleep)
+  expect game.hours == 3
+  expect game.act(:sleep) fails Refusal.market_is_today
+}
+
+test "a sheet takes as much dough as fits" {
+  expect after([:mix, :mix, :roll(none)]).sheet_dough() == Dough { squares: 64 }
+  expect after([:mix, :roll(20), :bake, :reroll(none)]).sheet_dough()
+    == Dough { squares: 20, toughness: 10 }
+}
+
+test "a blend fills the sheet, unless it's given amounts" {
+  start: List<Action> = [:mix, :roll(none), :bake, :mix]
+  expect after(start + [:blend(none, none)]).sheet_dough() == Dough { squares: 64, toughness: 3 }
+  expect after(start + [:blend(32, none)]).sheet_dough() == Dough { squares: 64, toughness: 5 }
+  expect after(start + [:blend(30, 10)]).sheet_dough() == Dough { squares: 40, toughness: 8 }
+  expect after(start + [:blend(65, none)]) fails kitchen.Refusal.sheet_size
+}
+
+test "a sheet can't be left out overnight" {
+  expect after([:mix, :roll(none), :sleep]) fails kitchen.Refusal.board_in_use
+}
