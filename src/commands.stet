@@ -1,0 +1,104 @@
+// Reads a line that the player typed.
+import ./game { Action }
+import ./shapes { Shape, Spot, Turn }
+
+pub type Command = act(Action) | look | cutters | help | quit
+
+pub table Mistake | message: Str {
+  unknown_command | "I don't know that command. Type help for the list."
+  extra_words     | "That's more words than the command takes. Type help to see how it goes."
+  stamp_usage     | "Name a shape, a square and maybe a turn, as in: stamp star d2 left"
+  shape           | "The cutters are square, moon, star, rabbit and swan."
+  spot            | "Name a square by its column and row, as in d2."
+  turn            | "A cutter can point up, right, down or left."
+  amount          | "An amount of dough is a number of squares, from 1 to 64."
+  cut             | "Name a cut by its letter, as in: lift B"
+}
+
+pub fn parse(line: Str) -> Command {
+  lowered = line.lower_ascii()
+  words = lowered.words().list()
+  verb = words.first() else return :look
+  rest = words[1..]
+
+  match verb {
+    "buy" => {
+      check_at_most(1, rest)
+      :act(:buy(parse_shape(rest.first() else fail Mistake.shape)))
+    }
+    "roll" => {
+      check_at_most(1, rest)
+      :act(:roll(parse_amount(rest, 0)))
+    }
+    "reroll" => {
+      check_at_most(1, rest)
+      :act(:reroll(parse_amount(rest, 0)))
+    }
+    "blend" => {
+      check_at_most(2, rest)
+      :act(:blend(parse_amount(rest, 0), parse_amount(rest, 1)))
+    }
+    "lift" | "undo" => {
+      check_at_most(1, rest)
+      :act(:lift(if rest.first() is some(letter) { parse_cut(letter) } else { none }))
+    }
+    "stamp" => parse_stamp(rest)
+    else => {
+      if shape_named(verb) is not none { return parse_stamp(words) }
+      command = one_word_command(verb) else fail Mistake.unknown_command
+      check_at_most(0, rest)
+      command
+    }
+  }
+}
+
+table one_word_command(word: Str) -> Command? {
+  "mix"               => :act(:mix)
+  "bake"              => :act(:bake)
+  "trash"             => :act(:trash)
+  "sleep"             => :act(:sleep)
+  "look"              => :look
+  "cutters" or "shop" => :cutters
+  "help" or "?"       => :help
+  "quit" or "exit"    => :quit
+  else                => none
+}
+
+fn check_at_most(count: Int, words: [Str]) {
+  if words.size > count { fail Mistake.extra_words }
+}
+
+fn parse_stamp(words: [Str]) -> Command {
+  [shape, spot, ..] = words else fail Mistake.stamp_usage
+  check_at_most(3, words)
+  :act(:stamp(parse_shape(shape), parse_spot(spot), parse_turn(words.get(2) else "up")))
+}
+
+fn shape_named(word: Str) -> Shape? { Shape.from_name(word.trim_suffix("s")) }
+
+fn parse_shape(word: Str) -> Shape { shape_named(word) else fail Mistake.shape }
+
+fn parse_turn(word: Str) -> Turn {
+  Turn.all.first_where(turn => turn.name.starts_with(word)) else fail Mistake.turn
+}
+
+fn parse_spot(word: Str) -> Spot {
+  letter = word.get(0) else fail Mistake.spot
+  if letter is not 'a'..='z' { fail Mistake.spot }
+  row = word[1..].parse_digits(10) else fail Mistake.spot
+  if not (1 <= row <= 99) { fail Mistake.spot }
+  Spot { column: letter - 'a', row: Int(row) - 1 }
+}
+
+// Returns none if the player left this amount out.
+fn parse_amount(words: [Str], index: Int) -> Size? {
+  word = try words.get(index)
+  amount = word.to_int() else fail Mistake.amount
+  if not (1 <= amount <= 64) { fail Mistake.amount }
+  amount
+}
+
+fn parse_cut(word: Str) -> Size {
+  if word.size != 1 or word[0] is not 'a'..='z' { fail Mistake.cut }
+  word[0] - 'a'
+}

@@ -1,0 +1,34 @@
+const d2 = Spot { column: 3, row: 1 }
+
+expect parse("stamp star d2") == :act(:stamp(:star, d2, :up))
+expect parse("  Rabbit   D2  left ") == :act(:stamp(:rabbit, d2, :left))
+expect parse("swan d2 r") == :act(:stamp(:swan, d2, :right))
+expect parse("buy stars") == :act(:buy(:star))
+expect parse("roll") == :act(:roll(none))
+expect parse("reroll 20") == :act(:reroll(20))
+expect parse("blend 10 30") == :act(:blend(10, 30))
+expect parse("lift B") == :act(:lift(1))
+expect parse("undo") == :act(:lift(none))
+expect parse("") == :look
+
+expect parse("dance") fails :unknown_command
+expect parse("mix 2") fails :extra_words
+expect parse("star") fails :stamp_usage
+expect parse("buy") fails :shape
+expect parse("stamp blob d2") fails :shape
+expect parse("star d2 sideways") fails :turn
+expect parse("lift 2") fails :cut
+
+test "a square has a letter and a row" {
+  spot = each("d", "2d", "d0", "d-1", "é2", "dé", "d9223372036854775807", "d99999999999999999999")
+  expect parse("star {spot}") fails :spot
+}
+
+test "an amount fits on a sheet" {
+  expect parse("blend {each("0", "-4", "65", "lots", "99999999999999999999")}") fails :amount
+}
+
+test "no words can crash the parser" (first: Text, second: Text) {
+  verb = each("", "buy", "roll", "blend", "lift", "stamp", "star", "star a1")
+  _ = parse("{verb} {first} {second}") catch _ { return }
+}
