@@ -1,0 +1,82 @@
+// What the player sees of the stall.
+import ./dough { Dough, texture_of }
+import ./drawing
+import ./game { Game, batch_cents }
+import ./kitchen { Cookie, batch_squares, squares_on }
+import ./shapes { Shape }
+
+// Where the notes beside a sheet start, clear of the widest one.
+const notes_column = 36
+
+pub fn money(cents: Int) -> Text {
+  sign = if cents < 0 { "-" } else { "" }
+  "{sign}${cents.abs() / 100}.{(cents.abs() % 100).zero_pad(2)}"
+}
+
+pub fn texture(toughness: Size) -> Text { "{texture_of(toughness).name} (toughness {toughness})" }
+
+// Counts shapes in words, as in "2 squares, 1 star".
+pub fn tally(shapes: [Shape]) -> Text {
+  Shape.all
+    .filter(shape => shapes.has(shape))
+    .map(shape => shapes.count(each => each == shape).with_noun(shape.name))
+    .join(", ")
+}
+
+pub fn status(game: Game) -> Text {
+  bowl = game.kitchen.bowl
+  scraps = if bowl.squares == 0 { "0" } else { "{bowl.squares} at toughness {bowl.toughness}" }
+  "[{game.day.title}, {game.hours}h left | {money(game.cents)} | fresh {game.kitchen.fresh}"
+    + " | scraps {scraps}]"
+}
+
+pub fn board(game: Game) -> List<Text> {
+  sheet = game.kitchen.board else return ["The board is empty."]
+  var notes: List<Text> = ["This sheet is {texture(sheet.toughness)}."]
+  notes.push("{sheet.uncut.size} of {sheet.outline.size} squares are uncut.")
+  if not sheet.cuts.is_empty() { notes.push("Cut: {tally(sheet.cuts.map(cut => cut.shape))}") }
+  drawing.beside(drawing.sheet_lines(sheet), notes, notes_column)
+}
+
+pub fn cutter(game: Game, shape: Shape) -> List<Text> {
+  cost = if game.cutters.has(shape) { "yours" } else { "{money(shape.cutter_cents)} to buy" }
+  squares = shape.picture.count("#")
+  heading = "{shape.name}: {squares} squares, sells for {money(shape.cents)}. The cutter is {cost}."
+  [heading] + drawing.cutter_lines(shape)
+}
+
+pub fn cutters(game: Game) -> List<Text> {
+  Shape.all.flat_map(shape => cutter(game, shape) + [""])
+    + ["The handle () goes on the square that you name, as in: stamp star d2 left"]
+}
+
+pub fn dough_ledger(game: Game) -> List<Text> {
+  kitchen = game.kitchen
+  in_cookies = kitchen.marketed + kitchen.rack.sum(cookie => cookie.squares)
+  unused = kitchen.fresh + squares_on(kitchen.board)
+  [
+    "Of {kitchen.mixed} squares mixed: {in_cookies} in cookies, {kitchen.bowl.squares} in the bowl, "
+      + "{kitchen.trashed} in the trash"
+      + if unused > 0 { ", {unused} still to use." } else { "." },
+  ]
+}
+
+pub fn help() -> List<Text> {
+  """
+    mix                 mix {batch_squares} squares of fresh dough, for {money(batch_cents)} (1 hour)
+    roll [N]            roll out fresh dough, up to 64 squares (1 hour)
+    reroll [N]          roll out scraps, which adds {dough.reroll_toughness} to their toughness (1 hour)
+    blend [N [M]]       reroll N scraps with M fresh, and share out the toughness (1 hour)
+    stamp star d2 left  cut a shape, pointing up, right, down or left. Or just: star d2 l
+    lift [B]            smooth over cut B, or the latest one
+    bake                bake the cuts, and put the rest of the sheet in the scrap bowl
+    trash               empty the scrap bowl
+    sleep               end Friday. Scraps are saved overnight, and toughen by {dough.overnight_toughness}
+    cutters             show the cutters and their prices
+    buy star            buy a cutter
+    look, help, quit
+
+    Cookies are melting up to toughness 4, tender to 14, chewy to 24, and then tough.
+    """.lines()
+    .map(line => copy line)
+}

@@ -1,0 +1,93 @@
+// Answers each line that the player types.
+import ./commands
+import ./drawing
+import ./game { Action, Game }
+import ./kitchen
+import ./screens { money }
+import ./shapes { Spot }
+import ./sheet { Misfit }
+
+pub data Reply { lines: List<Text>, is_last: Bool = false }
+
+pub fn welcome(game: Game) -> Reply {
+  then_status(game, ["SCRAPS AND SUGAR", "Type help for the commands."])
+}
+
+pub fn respond(edit game: Game, line: Str) -> Reply {
+  command = commands.parse(line) catch mistake { return Reply { lines: [mistake.message] } }
+  match command {
+    :act(action) => act(edit game, action)
+    :look => then_status(game, screens.board(game) + screens.dough_ledger(game))
+    :cutters => then_status(game, screens.cutters(game))
+    :help => Reply { lines: screens.help() }
+    :quit => Reply { lines: ["You hang up your apron with {money(game.cents)}."], is_last: true }
+  }
+}
+
+fn then_status(game: Game, lines: [Text]) -> Reply {
+  Reply { lines: lines + [screens.status(game)] }
+}
+
+fn act(edit stall: Game, action: Action) -> Reply {
+  before = copy stall
+  stall.act(action) catch e {
+    message = match e {
+      game.Refusal(refusal) => explain_refusal(refusal)
+      kitchen.Refusal(refusal) => copy refusal.message
+      Misfit(misfit) => explain_misfit(misfit)
+    }
+
+    return Reply { lines: [message] }
+  }
+
+  then_status(stall, describe(action, before, stall))
+}
+
+fn describe(action: Action, before: Game, after: Game) -> List<Text> {
+  match action {
+    :buy(shape) => screens.cutter(after, shape)
+    :mix => {
+      credit = if after.cents < 0 { " The miller puts it on your tab." } else { "" }
+      ["You mix {kitchen.batch_squares} squares of fresh dough.{credit}"]
+    }
+    :roll(_) | :reroll(_) | :blend(_, _) | :stamp(_, _, _) | :lift(_) => screens.board(after)
+    :bake => describe_baking(before, after)
+    :trash => ["You tip {before.kitchen.bowl.squares.with_noun("scrap")} into the trash."]
+    :sleep => if after.kitchen.bowl.squares == 0 {
+      ["You sleep, and dream of rabbits."]
+    } else {
+      ["You wrap up the scraps and sleep. By morning they've dried out a little."]
+    }
+  }
+}
+
+fn describe_baking(before: Game, after: Game) -> List<Text> {
+  cookies = after.kitchen.rack[before.kitchen.rack.size..]
+  first = cookies.first() else return ["Nothing was cut, so the whole sheet goes in the bowl."]
+  scraps = after.kitchen.bowl.squares - before.kitchen.bowl.squares
+  shapes = screens.tally(cookies.map(cookie => cookie.shape))
+  [
+    "Out of the oven, {screens.texture(first.toughness)}: {shapes}.",
+    "You put {scraps.with_noun("scrap")} in the bowl.",
+  ]
+}
+
+fn explain_refusal(refusal: game.Refusal) -> Text {
+  match refusal {
+    :no_cutter(shape) => "You don't have that cutter. To get it, type: buy {shape.name}"
+    :has_cutter(shape) => "You already have the {shape.name} cutter."
+    :cant_afford(shape) => "The {shape.name} cutter costs {money(shape.cutter_cents)}, in cash."
+    :out_of_hours(:friday) => "There's no time left today. Type sleep."
+    :out_of_hours(:saturday) => "There's no time left. Type market."
+    :market_is_today => "The market is today! Type market when you're ready."
+  }
+}
+
+fn explain_misfit(misfit: Misfit) -> Text {
+  match misfit {
+    :hangs_off(spot) => "That would hang off the sheet{at_spot(spot)}."
+    :overlaps(spot) => "That would overlap another cookie{at_spot(spot)}."
+  }
+}
+
+fn at_spot(spot: Spot) -> Text { drawing.spot_name(spot).map(name => " at {name}") else "" }
