@@ -1,0 +1,66 @@
+// How this week's market sets next week's orders.
+import random { Rng }
+import ./customers { Basket, Count, Customer, Order }
+import ./shapes { Shape }
+
+// A delighted customer who has ordered this many moves on to a more awkward shape.
+const bored_at = 4
+
+// With fewer regulars than this, somebody new always turns up, so the stall can recover.
+const few_regulars = 3
+
+pub const first_orders: List<Order> = [
+  Order { customer: :odile, shape: :rabbit, count: 2 },
+  Order { customer: :vicar, shape: :star, count: 4 },
+  Order { customer: :school, shape: :square, count: 4 },
+]
+
+pub type Verdict = delighted | content | let_down
+
+pub fn verdict(basket: Basket) -> Verdict {
+  if basket.missing() == 0 and basket.grumbles() == 0 { return :delighted }
+  if basket.cookies.size >= basket.missing() { :content } else { :let_down }
+}
+
+pub spec fn worth(order: Order?) -> Int {
+  if order is some(placed) { placed.count * placed.shape.cents } else { 0 }
+}
+
+// Returns none if the customer isn't coming back.
+pub fn repeat_order(basket: Basket) -> Order? {
+  claim if result is some(next) { next.customer == basket.order.customer }
+
+  // A full order of cookies that the customer enjoys always earns a more valuable one.
+  claim if basket.cookies.size == basket.order.count
+      and basket.cookies.all(cookie => basket.order.opinion(cookie) is :enjoys) {
+    worth(result) > worth(basket.order)
+  }
+
+  // Delivering half keeps an order, and delivering less shrinks it.
+  claim (worth(result) < worth(basket.order)) == (2 * basket.cookies.size < basket.order.count)
+
+  order = basket.order
+  match verdict(basket) {
+    :delighted => if order.count >= bored_at
+        and Shape.all.get(Int(order.shape) + 1) is some(shape) {
+      Order { ..order, shape, count: order.count - 1 }
+    } else {
+      Order { ..order, count: order.count + 1 }
+    }
+    :content => order
+    :let_down => Order { ..order, count: try Count.of(order.count / 2) }
+  }
+}
+
+// Word of mouth brings one new customer, if anyone was delighted. It's never one who has just left.
+pub fn newcomer(baskets: [Basket], edit rng: Rng) -> Order? {
+  regulars = baskets.count(basket => repeat_order(basket) is not none)
+  is_recommended = baskets.any(basket => verdict(basket) is :delighted)
+  if not is_recommended and regulars >= few_regulars { return none }
+
+  strangers =
+    Customer.all.filter(customer => baskets.all(basket => basket.order.customer != customer))
+  customer = try rng.choice(strangers)
+  shapes = Shape.all.filter(shape => shape is not :swan)
+  Order { customer, shape: shapes[rng.below(shapes.size)], count: rng.between(2, 4) }
+}
