@@ -2,7 +2,7 @@
 import ./game { Action }
 import ./shapes { Shape, Spot, Turn }
 
-pub type Command = act(Action) | look | cutters | help | quit
+pub type Command = act(Action) | look | orders | cutters | help | quit
 
 pub table Mistake | message: Str {
   unknown_command | "I don't know that command. Type help for the list."
@@ -57,6 +57,8 @@ table one_word_command(word: Str) -> Command? {
   "bake"              => :act(:bake)
   "trash"             => :act(:trash)
   "sleep"             => :act(:sleep)
+  "market"            => :act(:market)
+  "orders"            => :orders
   "look"              => :look
   "cutters" or "shop" => :cutters
   "help" or "?"       => :help

@@ -1,15 +1,19 @@
 // The stall: its money, its cutters and its hours, and what each of the player's actions costs.
 import random
+import ./customers { Order }
 import ./kitchen { Kitchen }
+import ./market { Market }
+import ./orders { first_orders, newcomer, repeat_order }
 import ./rolling { max_sheet_squares }
 import ./shapes { Cut, Shape, Spot, Turn }
 
+pub const season_weeks = 6
 pub const starting_cents = 2000
 pub const batch_cents = 500
 
-pub table Day | title: Str         | hours: Size {
-  friday      | "Friday"           | 4
-  saturday    | "Saturday morning" | 3
+pub table Day | title: Str | hours: Size {
+  friday      | "Friday"   | 4
+  saturday    | "Saturday" | 3
 }
 
 // An amount of dough that's left out means as much as there is, or as will fit on a sheet.
@@ -24,6 +28,7 @@ pub type Action =
   | bake
   | trash
   | sleep
+  | market
 
 pub type Refusal =
   | no_cutter(Shape)
@@ -31,24 +36,34 @@ pub type Refusal =
   | cant_afford(Shape)
   | out_of_hours(Day)
   | market_is_today
+  | market_is_tomorrow
+  | season_is_over
 
 // `cents` is below zero while the stall owes the miller for dough.
 pub type Game {
-  seed: u32,
+  pub readonly seed: u32,
   pub readonly week: Int = 1,
   pub readonly day: Day = :friday,
   pub readonly hours: Size = Day.friday.hours,
   pub readonly cents: Int = starting_cents,
   pub readonly cutters: List<Shape> = [:square],
   pub readonly kitchen: Kitchen,
+  pub readonly orders: List<Order> = first_orders,
+  pub readonly last_market: Market? = none,
 }
 
 pub fn Game.new(seed: u32) -> Game { Game { seed, kitchen: Kitchen() } }
+
+pub fn Game.is_over(self) -> Bool { @week > season_weeks }
+
+// How the market would go with the cookies that have been cut so far.
+pub fn Game.forecast(self) -> Market { market.sell(@kitchen.cookies_so_far(), @orders) }
 
 pub fn Game.act(edit self, action: Action) {
   // An action that's refused costs nothing.
   claim if fails { identical(self, old self) }
 
+  if @is_over() { fail Refusal.season_is_over }
   match action {
     :buy(shape) => @buy(shape)
     :mix => @mix()
@@ -60,6 +75,7 @@ pub fn Game.act(edit self, action: Action) {
     :bake => @kitchen.bake()
     :trash => @kitchen.trash_scraps()
     :sleep => @sleep()
+    :market => @go_to_market()
   }
 }
 
@@ -125,6 +141,20 @@ fn Game.sleep(edit self) {
   @kitchen.rest_overnight()
   @day = :saturday
   @hours = Day.saturday.hours
+}
+
+fn Game.go_to_market(edit self) {
+  if @day is :friday { fail Refusal.market_is_tomorrow }
+  sales = market.sell(@kitchen.pack_for_market(), @orders)
+  @cents += sales.cents()
+  @week += 1
+  @day = :friday
+  @hours = Day.friday.hours
+
+  var luck = @luck()
+  @orders = sales.baskets.filter_map(repeat_order)
+  if newcomer(sales.baskets, edit luck) is some(order) { @orders.push(order) }
+  @last_market = sales
 }
 
 // Each hour of the season has its own random numbers, so a seed always gives the same game.

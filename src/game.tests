@@ -49,3 +49,34 @@ test "a blend fills the sheet, unless it's given amounts" {
 test "a sheet can't be left out overnight" {
   expect after([:mix, :roll(none), :sleep]) fails kitchen.Refusal.board_in_use
 }
+
+test "the market pays for the cookies, and sets next week's orders" {
+  var game = after([:mix, :roll(none)])
+  for (column, row) in [(2, 1), (4, 1), (2, 3), (4, 3)] {
+    game.act(:stamp(:square, Spot { column, row }, :up))
+  }
+
+  game.act(:bake)
+  expect game.act(:market) fails Refusal.market_is_tomorrow
+  game.act(:sleep)
+  game.act(:market)
+  expect (game.week, game.day, game.cents) == (2, :friday, 2000 - 500 + 4 * 60)
+  expect game.orders.size == 4
+  expect game.orders[..3] == [
+    Order { customer: :odile, shape: :rabbit, count: 1 },
+    Order { customer: :vicar, shape: :star, count: 2 },
+    Order { customer: :school, shape: :moon, count: 3 },
+  ]
+}
+
+test "an idle stall always has a customer, until the season ends" (seed: u32) {
+  var game = Game(seed)
+  for _ in 0..6 {
+    expect not game.is_over() and not game.orders.is_empty()
+    expect Set.of(game.orders.map(order => order.customer)).size == game.orders.size
+    game.act(:sleep)
+    game.act(:market)
+  }
+
+  expect game.act(:mix) fails Refusal.season_is_over
+}

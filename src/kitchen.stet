@@ -113,6 +113,11 @@ pub fn Kitchen.bake(edit self) {
   @board = none
 }
 
+// The cookies on the rack, and those that the sheet would add if it were baked now.
+pub fn Kitchen.cookies_so_far(self) -> List<Cookie> {
+  if @board is some(sheet) { @rack + cookies_from(sheet) } else { @rack }
+}
+
 fn cookies_from(sheet: Sheet) -> List<Cookie> {
   claim result.size == sheet.cuts.size
   claim every cookie in result { cookie.toughness == sheet.toughness }

@@ -33,3 +33,21 @@ test "a bad seed is refused" with scenarios {
     expect run_command("--seed {each("-1", "x", "4294967296")}").exit_code == 2
   })
 }
+
+test "the market's report leads to next week's orders" with scenarios {
+  with_tool(() => {
+    output = played("mix\nroll\nsquare c2\nsquare e2\nsquare c4\nsquare e4\nbake\nsleep\nmarket\n")
+    expect output.contains("The school       4 of 4 squares   $2.40  delighted, and orders 3 moons")
+    expect output.contains("Madame Odile     0 of 2 rabbits   $0.00  let down, and cuts back to 1")
+    expect output.contains("Of 48 squares mixed: 16 in cookies, 0 in the bowl, 32 in the trash.")
+    expect output.contains("Orders for week 2 of 6:")
+  })
+}
+
+test "the season ends after six markets" with scenarios {
+  with_tool(() => {
+    output = played("sleep\nmarket\n".repeat(6) + "mix\n")
+    expect output.count("MARKET DAY") == 6
+    expect output.ends_with("To play this season again, use --seed 1.\n\n")
+  })
+}

@@ -1,8 +1,10 @@
 // What the player sees of the stall.
+import ./customers { Basket }
 import ./dough { Dough, texture_of }
 import ./drawing
-import ./game { Game, batch_cents }
+import ./game { Game, batch_cents, season_weeks }
 import ./kitchen { Cookie, batch_squares, squares_on }
+import ./market
 import ./shapes { Shape }
 
 // Where the notes beside a sheet start, clear of the widest one.
@@ -26,7 +28,7 @@ pub fn tally(shapes: [Shape]) -> Text {
 pub fn status(game: Game) -> Text {
   bowl = game.kitchen.bowl
   scraps = if bowl.squares == 0 { "0" } else { "{bowl.squares} at toughness {bowl.toughness}" }
-  "[{game.day.title}, {game.hours}h left | {money(game.cents)} | fresh {game.kitchen.fresh}"
+  "[week {game.week}, {game.day.title}, {game.hours}h left | {money(game.cents)} | fresh {game.kitchen.fresh}"
     + " | scraps {scraps}]"
 }
 
@@ -35,7 +37,43 @@ pub fn board(game: Game) -> List<Text> {
   var notes: List<Text> = ["This sheet is {texture(sheet.toughness)}."]
   notes.push("{sheet.uncut.size} of {sheet.outline.size} squares are uncut.")
   if not sheet.cuts.is_empty() { notes.push("Cut: {tally(sheet.cuts.map(cut => cut.shape))}") }
+  short = game.forecast().baskets.filter(basket => basket.missing() > 0)
+  notes.push(if short.is_empty() { "Every order is covered." } else { "Still wanted:" })
+  for basket in short { notes.push("  {wanted(basket.missing(), basket)}") }
   drawing.beside(drawing.sheet_lines(sheet), notes, notes_column)
+}
+
+fn wanted(count: Int, basket: Basket) -> Text {
+  taste = match basket.order.customer.taste {
+    :melting => "melting"
+    :tender => "tender or better"
+    :chewy => "chewy or better"
+    :tough => "however tough"
+  }
+
+  "{count.with_noun(basket.order.shape.name)}, {taste}"
+}
+
+pub fn orders(game: Game) -> List<Text> {
+  forecast = game.forecast()
+  var lines: List<Text> = ["Orders for week {game.week} of {season_weeks}:"]
+  for basket in forecast.baskets {
+    order = basket.order
+    lines.push(
+      "  {order.customer.title.pad_end(17)}{wanted(order.count, basket).pad_end(29)}"
+        + "{money(order.full_price())} each  {progress(game, basket)}"
+    )
+  }
+
+  spare = (forecast.walk_up + forecast.unsold).map(cookie => cookie.shape)
+  if not spare.is_empty() { lines.push("Spare: {tally(spare)}") }
+  lines
+}
+
+fn progress(game: Game, basket: Basket) -> Text {
+  if not game.cutters.has(basket.order.shape) { return "needs a cutter" }
+  ready = "{basket.cookies.size} ready"
+  if basket.grumbles() == 0 { ready } else { "{ready}, {basket.grumbles()} too tough" }
 }
 
 pub fn cutter(game: Game, shape: Shape) -> List<Text> {
@@ -72,11 +110,16 @@ pub fn help() -> List<Text> {
     bake                bake the cuts, and put the rest of the sheet in the scrap bowl
     trash               empty the scrap bowl
     sleep               end Friday. Scraps are saved overnight, and toughen by {dough.overnight_toughness}
+    market              end Saturday, and sell the cookies. Leftover dough is thrown out
+    orders              show this week's orders
     cutters             show the cutters and their prices
     buy star            buy a cutter
     look, help, quit
 
     Cookies are melting up to toughness 4, tender to 14, chewy to 24, and then tough.
+    A regular pays half for a cookie that's one step too tough, and refuses worse. Fill an
+    order well and it grows. Deliver less than half and it shrinks. Passers-by take up to
+    {market.passers_by} spare cookies, at half price or less.
     """.lines()
     .map(line => copy line)
 }

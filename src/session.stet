@@ -3,6 +3,7 @@ import ./commands
 import ./drawing
 import ./game { Action, Game }
 import ./kitchen
+import ./reports
 import ./screens { money }
 import ./shapes { Spot }
 import ./sheet { Misfit }
@@ -10,7 +11,7 @@ import ./sheet { Misfit }
 pub data Reply { lines: List<Text>, is_last: Bool = false }
 
 pub fn welcome(game: Game) -> Reply {
-  then_status(game, ["SCRAPS AND SUGAR", "Type help for the commands."])
+  then_status(game, reports.opening(game) + screens.orders(game))
 }
 
 pub fn respond(edit game: Game, line: Str) -> Reply {
@@ -18,6 +19,7 @@ pub fn respond(edit game: Game, line: Str) -> Reply {
   match command {
     :act(action) => act(edit game, action)
     :look => then_status(game, screens.board(game) + screens.dough_ledger(game))
+    :orders => then_status(game, screens.orders(game))
     :cutters => then_status(game, screens.cutters(game))
     :help => Reply { lines: screens.help() }
     :quit => Reply { lines: ["You hang up your apron with {money(game.cents)}."], is_last: true }
@@ -40,7 +42,8 @@ fn act(edit stall: Game, action: Action) -> Reply {
     return Reply { lines: [message] }
   }
 
-  then_status(stall, describe(action, before, stall))
+  lines = describe(action, before, stall)
+  if stall.is_over() { Reply { lines, is_last: true } } else { then_status(stall, lines) }
 }
 
 fn describe(action: Action, before: Game, after: Game) -> List<Text> {
@@ -58,6 +61,7 @@ fn describe(action: Action, before: Game, after: Game) -> List<Text> {
     } else {
       ["You wrap up the scraps and sleep. By morning they've dried out a little."]
     }
+    :market => reports.market_day(before, after)
   }
 }
 
@@ -80,6 +84,8 @@ fn explain_refusal(refusal: game.Refusal) -> Text {
     :out_of_hours(:friday) => "There's no time left today. Type sleep."
     :out_of_hours(:saturday) => "There's no time left. Type market."
     :market_is_today => "The market is today! Type market when you're ready."
+    :market_is_tomorrow => "The market is tomorrow. Type sleep first."
+    :season_is_over => "The season is over."
   }
 }
 
