@@ -26,6 +26,10 @@ pub fn parse(line: Str) -> Command {
       check_at_most(1, rest)
       :act(:buy(parse_shape(rest.first() else fail Mistake.shape)))
     }
+    "apprentice" | "fill" => {
+      check_at_most(1, rest)
+      :act(:apprentice(if rest.first() is some(shape) { parse_shape(shape) } else { none }))
+    }
     "roll" => {
       check_at_most(1, rest)
       :act(:roll(parse_amount(rest, 0)))

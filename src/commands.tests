@@ -9,6 +9,8 @@ expect parse("reroll 20") == :act(:reroll(20))
 expect parse("blend 10 30") == :act(:blend(10, 30))
 expect parse("lift B") == :act(:lift(1))
 expect parse("undo") == :act(:lift(none))
+expect parse("apprentice") == :act(:apprentice(none))
+expect parse("fill stars") == :act(:apprentice(:star))
 expect parse("") == :look
 
 expect parse("dance") fails :unknown_command

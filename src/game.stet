@@ -1,5 +1,6 @@
 // The stall: its money, its cutters and its hours, and what each of the player's actions costs.
 import random
+import ./apprentice
 import ./customers { Order }
 import ./kitchen { Kitchen }
 import ./market { Market }
@@ -24,6 +25,7 @@ pub type Action =
   | reroll(scraps: Size?)
   | blend(scraps: Size?, fresh: Size?)
   | stamp(Shape, Spot, Turn)
+  | apprentice(only: Shape?)
   | lift(Size?)
   | bake
   | trash
@@ -34,6 +36,7 @@ pub type Refusal =
   | no_cutter(Shape)
   | has_cutter(Shape)
   | cant_afford(Shape)
+  | no_gap
   | out_of_hours(Day)
   | market_is_today
   | market_is_tomorrow
@@ -71,6 +74,7 @@ pub fn Game.act(edit self, action: Action) {
     :reroll(scraps) => @reroll(scraps)
     :blend(scraps, fresh) => @blend(scraps, fresh)
     :stamp(shape, spot, turn) => @stamp(shape, spot, turn)
+    :apprentice(only) => @call_apprentice(only)
     :lift(index) => @kitchen.lift(index)
     :bake => @kitchen.bake()
     :trash => @kitchen.trash_scraps()
@@ -134,6 +138,17 @@ fn Game.roll(edit self, scraps: Size, fresh: Size) {
 fn Game.stamp(edit self, shape: Shape, spot: Spot, turn: Turn) {
   if not @cutters.has(shape) { fail Refusal.no_cutter(shape) }
   @kitchen.stamp(Cut(shape, turn, spot))
+}
+
+fn Game.call_apprentice(edit self, only: Shape?) {
+  sheet = @kitchen.board else fail kitchen.Refusal.no_sheet
+  if only is some(shape) and not @cutters.has(shape) { fail Refusal.no_cutter(shape) }
+  cutters = @cutters.filter(shape => only is none or only == shape)
+  cuts = apprentice.plan(sheet, cutters, @forecast().baskets)
+  if cuts.is_empty() { fail Refusal.no_gap }
+  for cut in cuts {
+    @kitchen.stamp(cut) catch _ { panic("the plan was tried on a copy of this sheet") }
+  }
 }
 
 fn Game.sleep(edit self) {

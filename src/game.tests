@@ -80,3 +80,11 @@ test "an idle stall always has a customer, until the season ends" (seed: u32) {
 
   expect game.act(:mix) fails Refusal.season_is_over
 }
+
+test "the apprentice uses only the stall's cutters, and can be held to one" {
+  var game = after([:buy(:star), :mix, :roll(none)])
+  expect game.act(:apprentice(:swan)) fails Refusal.no_cutter(:swan)
+  game.act(:apprentice(:square))
+  expect game.kitchen.cookies_so_far().all(cookie => cookie.shape is :square)
+  expect game.act(:apprentice(:square)) fails Refusal.no_gap
+}

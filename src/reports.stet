@@ -21,7 +21,7 @@ pub fn opening(game: Game) -> List<Text> {
     "You bake on Friday and Saturday morning, and then it's off to market.",
     "End the {season_weeks} weeks with {money(Prize.gold.cents)} to win {Prize.gold.title}.",
     "",
-    "To begin, try: buy star, mix, roll, star d2, bake. Type help for the rest.",
+    "To begin, try: buy star, mix, roll, star d2, apprentice, bake. Type help for the rest.",
     "",
   ]
 }

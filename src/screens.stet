@@ -106,6 +106,7 @@ pub fn help() -> List<Text> {
     reroll [N]          roll out scraps, which adds {dough.reroll_toughness} to their toughness (1 hour)
     blend [N [M]]       reroll N scraps with M fresh, and share out the toughness (1 hour)
     stamp star d2 left  cut a shape, pointing up, right, down or left. Or just: star d2 l
+    apprentice [star]   let the apprentice fill the gaps, maybe with one shape. Or: fill
     lift [B]            smooth over cut B, or the latest one
     bake                bake the cuts, and put the rest of the sheet in the scrap bowl
     trash               empty the scrap bowl

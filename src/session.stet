@@ -54,6 +54,11 @@ fn describe(action: Action, before: Game, after: Game) -> List<Text> {
       ["You mix {kitchen.batch_squares} squares of fresh dough.{credit}"]
     }
     :roll(_) | :reroll(_) | :blend(_, _) | :stamp(_, _, _) | :lift(_) => screens.board(after)
+    :apprentice(_) => {
+      added = after.kitchen.cookies_so_far()[before.kitchen.cookies_so_far().size..]
+      shapes = screens.tally(added.map(cookie => cookie.shape))
+      ["Your apprentice squeezes in {shapes}."] + screens.board(after)
+    }
     :bake => describe_baking(before, after)
     :trash => ["You tip {before.kitchen.bowl.squares.with_noun("scrap")} into the trash."]
     :sleep => if after.kitchen.bowl.squares == 0 {
@@ -81,6 +86,7 @@ fn explain_refusal(refusal: game.Refusal) -> Text {
     :no_cutter(shape) => "You don't have that cutter. To get it, type: buy {shape.name}"
     :has_cutter(shape) => "You already have the {shape.name} cutter."
     :cant_afford(shape) => "The {shape.name} cutter costs {money(shape.cutter_cents)}, in cash."
+    :no_gap => "Your apprentice can't find a gap that's big enough."
     :out_of_hours(:friday) => "There's no time left today. Type sleep."
     :out_of_hours(:saturday) => "There's no time left. Type market."
     :market_is_today => "The market is today! Type market when you're ready."
