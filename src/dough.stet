@@ -3,12 +3,13 @@
 pub const reroll_toughness = 10
 pub const overnight_toughness = 3
 
-// These run from the tenderest to the toughest. Each one starts at the toughness `from`.
+// These run from the tenderest to the toughest. Each one starts at the toughness `from`. They're
+// spaced so that a blend is usually tender, a reroll is chewy and a second reroll is tough.
 pub table Texture | from: Int {
   melting         | 0
-  tender          | 5
-  chewy           | 15
-  tough           | 25
+  tender          | 3
+  chewy           | 10
+  tough           | 20
 }
 
 pub fn texture_of(toughness: Size) -> Texture {

@@ -1,11 +1,11 @@
-test "each reroll is one step tougher" {
+test "each reroll is tougher than the last" {
   var dough = rolled(Dough {}, 48), textures = List<Texture>()
   for _ in 0..5 {
     textures.push(texture_of(dough.toughness))
     dough = rolled(dough, 0)
   }
 
-  expect textures == [:melting, :tender, :chewy, :tough, :tough]
+  expect textures == [:melting, :chewy, :tough, :tough, :tough]
   expect dough == Dough { squares: 48, toughness: 50 }
 }
 
@@ -25,3 +25,6 @@ test "an empty bowl passes on no toughness" {
 }
 
 expect Dough { squares: 9, toughness: 10 }.after_a_night() == Dough { squares: 9, toughness: 13 }
+
+expect [2, 3, 9, 10, 19, 20].map(toughness => texture_of(toughness))
+  == [:melting, :tender, :tender, :chewy, :chewy, :tough]

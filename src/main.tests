@@ -15,7 +15,7 @@ test "a sheet is cut, baked and rerolled" with scenarios {
     expect output.contains("That would overlap another cookie at d3.")
     expect output.contains("That would hang off the sheet at z1.")
     expect output.contains("Out of the oven, melting (toughness 0): 1 star.")
-    expect output.contains("This sheet is tender (toughness 10).")
+    expect output.contains("This sheet is chewy (toughness 10).")
     expect output.contains(
       "48 squares mixed: 6 in cookies, 0 in the bowl, 0 in the trash, 42 still"
     )

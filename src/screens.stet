@@ -1,6 +1,6 @@
 // What the player sees of the stall.
 import ./customers { Basket }
-import ./dough { Dough, texture_of }
+import ./dough { Texture, texture_of }
 import ./drawing
 import ./game { Game, batch_cents, season_weeks }
 import ./kitchen { Cookie, batch_squares, squares_on }
@@ -117,7 +117,7 @@ pub fn help() -> List<Text> {
     buy star            buy a cutter
     look, help, quit
 
-    Cookies are melting up to toughness 4, tender to 14, chewy to 24, and then tough.
+    Cookies are melting below toughness {Texture.tender.from}, tender below {Texture.chewy.from}, chewy below {Texture.tough.from}, then tough.
     A regular pays half for a cookie that's one step too tough, and refuses worse. Fill an
     order well and it grows. Deliver less than half and it shrinks. Passers-by take up to
     {market.passers_by} spare cookies, at half price or less.
