@@ -11,6 +11,7 @@ import ./shapes { Cut, Shape, Spot, Turn }
 pub const season_weeks = 6
 pub const starting_cents = 2000
 pub const batch_cents = 500
+pub const wage_cents = 25  // The apprentice earns this for each cut.
 
 pub table Day | title: Str | hours: Size {
   friday      | "Friday"   | 4
@@ -42,7 +43,7 @@ pub type Refusal =
   | market_is_tomorrow
   | season_is_over
 
-// `cents` is below zero while the stall owes the miller for dough.
+// `cents` is below zero while the stall owes the miller or the apprentice.
 pub type Game {
   pub readonly seed: u32,
   pub readonly week: Int = 1,
@@ -149,6 +150,8 @@ fn Game.call_apprentice(edit self, only: Shape?) {
   for cut in cuts {
     @kitchen.stamp(cut) catch _ { panic("the plan was tried on a copy of this sheet") }
   }
+
+  @cents -= wage_cents * cuts.size
 }
 
 fn Game.sleep(edit self) {

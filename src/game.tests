@@ -88,3 +88,10 @@ test "the apprentice uses only the stall's cutters, and can be held to one" {
   expect game.kitchen.cookies_so_far().all(cookie => cookie.shape is :square)
   expect game.act(:apprentice(:square)) fails Refusal.no_gap
 }
+
+test "the apprentice is paid for each cut, even one that's lifted" {
+  var game = after([:mix, :roll(none), :stamp(:square, middle, :up), :apprentice(none)])
+  cuts = game.kitchen.cookies_so_far().size - 1
+  game.act(:lift(none))
+  expect cuts > 0 and game.cents == 1500 - 25 * cuts
+}

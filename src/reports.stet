@@ -7,9 +7,9 @@ import ./screens { money, tally }
 
 // These run from the best. The stall needs `cents` in the till at the end of the season.
 table Prize | cents: Int | title: Str {
-  gold      | 14_000     | "the Golden Rolling Pin"
-  silver    | 10_000     | "the Silver Sieve"
-  bronze    | 6_000      | "the Bronze Spoon"
+  gold      | 20_000     | "the Golden Rolling Pin"
+  silver    | 15_000     | "the Silver Sieve"
+  bronze    | 10_000     | "the Bronze Spoon"
 }
 
 pub fn opening(game: Game) -> List<Text> {
@@ -21,7 +21,8 @@ pub fn opening(game: Game) -> List<Text> {
     "You bake on Friday and Saturday morning, and then it's off to market.",
     "End the {season_weeks} weeks with {money(Prize.gold.cents)} to win {Prize.gold.title}.",
     "",
-    "To begin, try: buy star, mix, roll, star d2, apprentice, bake. Type help for the rest.",
+    "To begin, type these one at a time: buy star, mix, roll, star d2, fill, bake.",
+    "Type help for the rest.",
     "",
   ]
 }
@@ -139,4 +140,4 @@ fn closing(game: Game) -> List<Text> {
   lines + ["To play this season again, use --seed {game.seed}."]
 }
 
-expect closing(Game(7))[2] == "Another $40.00 would have won the Bronze Spoon."
+expect closing(Game(7))[2] == "Another $80.00 would have won the Bronze Spoon."

@@ -2,7 +2,7 @@
 import ./customers { Basket }
 import ./dough { Texture, texture_of }
 import ./drawing
-import ./game { Game, batch_cents, season_weeks }
+import ./game { Game, batch_cents, season_weeks, wage_cents }
 import ./kitchen { Cookie, batch_squares, squares_on }
 import ./market
 import ./shapes { Shape }
@@ -104,14 +104,14 @@ pub fn help() -> List<Text> {
     mix                 mix {batch_squares} squares of fresh dough, for {money(batch_cents)} (1 hour)
     roll [N]            roll out fresh dough, up to 64 squares (1 hour)
     reroll [N]          roll out scraps, which adds {dough.reroll_toughness} to their toughness (1 hour)
-    blend [N [M]]       reroll N scraps with M fresh, and share out the toughness (1 hour)
-    stamp star d2 left  cut a shape, pointing up, right, down or left. Or just: star d2 l
-    apprentice [star]   let the apprentice fill the gaps, maybe with one shape. Or: fill
+    blend [N [M]]       reroll N scraps with M fresh, sharing the toughness (1 hour)
+    stamp star d2 left  cut a shape, pointing up, right, down or left. Or: star d2 l
+    apprentice [star]   have the gaps filled, for {money(wage_cents)} a cookie. Or just: fill
     lift [B]            smooth over cut B, or the latest one
-    bake                bake the cuts, and put the rest of the sheet in the scrap bowl
+    bake                bake the cuts, and put the rest in the scrap bowl
     trash               empty the scrap bowl
     sleep               end Friday. Scraps are saved overnight, and toughen by {dough.overnight_toughness}
-    market              end Saturday, and sell the cookies. Leftover dough is thrown out
+    market              end Saturday: sell the cookies, and trash any raw dough
     orders              show this week's orders
     cutters             show the cutters and their prices
     buy star            buy a cutter

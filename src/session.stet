@@ -57,7 +57,8 @@ fn describe(action: Action, before: Game, after: Game) -> List<Text> {
     :apprentice(_) => {
       added = after.kitchen.cookies_so_far()[before.kitchen.cookies_so_far().size..]
       shapes = screens.tally(added.map(cookie => cookie.shape))
-      ["Your apprentice squeezes in {shapes}."] + screens.board(after)
+      ["Your apprentice squeezes in {shapes}, for {money(before.cents - after.cents)}."]
+        + screens.board(after)
     }
     :bake => describe_baking(before, after)
     :trash => ["You tip {before.kitchen.bowl.squares.with_noun("scrap")} into the trash."]
