@@ -28,7 +28,7 @@ fn still_wanted(shape: Shape, toughness: Size, baskets: [Basket]) -> Int {
   baskets
     .filter(basket => basket.order.shape == shape)
     .filter(basket => texture_of(toughness).from <= basket.order.customer.taste.from)
-    .sum(basket => basket.missing() + basket.grumbles())
+    .sum(basket => basket.shortfall())
 }
 
 // Takes the first place that fits, in reading order. The apprentice never plans ahead, so that a

@@ -68,4 +68,7 @@ pub fn Basket.grumbles(self) -> Int {
   @cookies.count(cookie => @order.opinion(cookie) is :grumbles)
 }
 
+// How many more good cookies it would take to delight the customer.
+pub fn Basket.shortfall(self) -> Int { @missing() + @grumbles() }
+
 pub fn Basket.cents(self) -> Int { @cookies.sum(cookie => @order.price(cookie)) }

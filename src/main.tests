@@ -51,3 +51,11 @@ test "the season ends after six markets" with scenarios {
     expect output.ends_with("To play this season again, use --seed 1.\n\n")
   })
 }
+
+test "a cookie that's too tough doesn't cover an order" with scenarios {
+  with_tool(() => {
+    output = played("buy star\nmix\nroll\nbake\nreroll\nstar d2\norders\n")
+    expect output.contains("1 ready, 1 too tough")
+    expect not output.contains("3 stars, tender or better")
+  })
+}

@@ -18,7 +18,7 @@ pub const first_orders: List<Order> = [
 pub type Verdict = delighted | content | let_down
 
 pub fn verdict(basket: Basket) -> Verdict {
-  if basket.missing() == 0 and basket.grumbles() == 0 { return :delighted }
+  if basket.shortfall() == 0 { return :delighted }
   if basket.cookies.size >= basket.missing() { :content } else { :let_down }
 }
 

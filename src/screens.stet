@@ -37,9 +37,9 @@ pub fn board(game: Game) -> List<Text> {
   var notes: List<Text> = ["This sheet is {texture(sheet.toughness)}."]
   notes.push("{sheet.uncut.size} of {sheet.outline.size} squares are uncut.")
   if not sheet.cuts.is_empty() { notes.push("Cut: {tally(sheet.cuts.map(cut => cut.shape))}") }
-  short = game.forecast().baskets.filter(basket => basket.missing() > 0)
+  short = game.forecast().baskets.filter(basket => basket.shortfall() > 0)
   notes.push(if short.is_empty() { "Every order is covered." } else { "Still wanted:" })
-  for basket in short { notes.push("  {wanted(basket.missing(), basket)}") }
+  for basket in short { notes.push("  {wanted(basket.shortfall(), basket)}") }
   drawing.beside(drawing.sheet_lines(sheet), notes, notes_column)
 }
 
