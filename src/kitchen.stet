@@ -42,6 +42,7 @@ pub fn Kitchen.new() -> Kitchen { Kitchen {} }
 
 pub fn Kitchen.mix(edit self) {
   claim @mixed == old @mixed + batch_squares and @fresh == old @fresh + batch_squares
+  claim @board?.toughness == (old @board)?.toughness and @bowl == old @bowl
 
   @mixed += batch_squares
   @fresh += batch_squares
@@ -79,7 +80,7 @@ pub fn Kitchen.roll(edit self, scraps: Size, fresh: Size, seed: Int) {
 
 pub fn Kitchen.stamp(edit self, cut: Cut) {
   claim if fails { identical(self, old self) }
-  claim @board?.toughness == (old @board)?.toughness
+  claim @board?.toughness == (old @board)?.toughness and @bowl == old @bowl
 
   edit sheet = @board else fail Refusal.no_sheet
   sheet.stamp(cut)
@@ -88,7 +89,7 @@ pub fn Kitchen.stamp(edit self, cut: Cut) {
 // Lifts the cut at `index`, or else the latest.
 pub fn Kitchen.lift(edit self, index: Size?) {
   claim if fails { identical(self, old self) }
-  claim @board?.toughness == (old @board)?.toughness
+  claim @board?.toughness == (old @board)?.toughness and @bowl == old @bowl
 
   edit sheet = @board else fail Refusal.no_sheet
   at = index else (sheet.cuts.size - 1)

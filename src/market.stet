@@ -40,6 +40,9 @@ pub fn sell(cookies: [Cookie], orders: [Order]) -> Market {
       == copies(cookies, cookie)
   }
 
+  // There's one basket for each order.
+  claim is_permutation(result.baskets.map(basket => basket.order), orders)
+
   var baskets = orders.sorted_by(order => Int(order.customer)).map(order => Basket(order))
 
   // The toughest go first, so that a tender cookie isn't wasted on someone who wouldn't notice.

@@ -16,7 +16,10 @@ pub type Turn = up | right | down | left
 // A square of the board, counted from 0 at the top left.
 pub data Spot { column: Int, row: Int }
 
-pub data Cut { shape: Shape, spots: Set<Spot> }
+// Only `Cut.new` makes one, so its spots are always those of its shape.
+pub type Cut { pub readonly shape: Shape, pub readonly spots: Set<Spot> }
+
+pub Cut is Equal
 
 // Places a cutter so that its handle, the leftmost square of its top row, is on `handle`.
 pub fn Cut.new(shape: Shape, turn: Turn, handle: Spot) -> Cut {
