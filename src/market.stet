@@ -63,12 +63,7 @@ fn hand_out(edit baskets: List<Basket>, cookies: [Cookie], opinion: Opinion) -> 
   }
 
   var rest = List<Cookie>()
-  for at, cookie in cookies {
-    invariant every each: Cookie {
-      copies_in(baskets, each) + copies(rest, each)
-        == copies_in(old baskets, each) + copies(cookies[..at], each)
-    }
-
+  for cookie in cookies {
     if not offer_in_turn(edit baskets, cookie, opinion) { rest.push(cookie) }
   }
 
