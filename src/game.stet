@@ -2,7 +2,7 @@
 import random
 import ./apprentice
 import ./customers { Order }
-import ./kitchen { Kitchen }
+import ./kitchen { Kitchen, cuts_on }
 import ./market { Market }
 import ./orders { first_orders, newcomer, repeat_order }
 import ./rolling { max_sheet_squares }
@@ -66,6 +66,24 @@ pub fn Game.forecast(self) -> Market { market.sell(@kitchen.cookies_so_far(), @o
 pub fn Game.act(edit self, action: Action) {
   // An action that's refused costs nothing.
   claim if fails { identical(self, old self) }
+
+  // A cut goes where the player says, whenever it fits there, and the one they name is lifted.
+  spec cuts = cuts_on(old @kitchen.board)
+  claim if action is :stamp(shape, spot, turn) {
+    succeeds
+      == (not (old self).is_over()
+        and (old @cutters).has(shape)
+        and old @kitchen.board is some(sheet)
+        and sheet.fits(Cut(shape, turn, spot)))
+  }
+
+  claim if succeeds and action is :stamp(shape, spot, turn) {
+    identical(cuts_on(@kitchen.board), cuts + [Cut(shape, turn, spot)])
+  }
+
+  claim if succeeds and action is :lift(index) {
+    identical(cuts_on(@kitchen.board), cuts.without(index else (cuts.size - 1)))
+  }
 
   if @is_over() { fail Refusal.season_is_over }
   match action {

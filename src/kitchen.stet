@@ -38,6 +38,10 @@ pub table Refusal | message: Str {
 
 pub fn squares_on(board: Sheet?) -> Size { board?.outline.size else 0 }
 
+pub spec fn cuts_on(board: Sheet?) -> [Cut] {
+  if board is some(sheet) { sheet.cuts } else { [] }
+}
+
 pub fn Kitchen.new() -> Kitchen { Kitchen {} }
 
 pub fn Kitchen.mix(edit self) {
@@ -79,7 +83,9 @@ pub fn Kitchen.roll(edit self, scraps: Size, fresh: Size, seed: Int) {
 }
 
 pub fn Kitchen.stamp(edit self, cut: Cut) {
+  claim succeeds == (old @board is some(sheet) and sheet.fits(cut))
   claim if fails { identical(self, old self) }
+  claim if succeeds { identical(cuts_on(@board), cuts_on(old @board) + [cut]) }
   claim @board?.toughness == (old @board)?.toughness and @bowl == old @bowl
 
   edit sheet = @board else fail Refusal.no_sheet
@@ -88,7 +94,13 @@ pub fn Kitchen.stamp(edit self, cut: Cut) {
 
 // Lifts the cut at `index`, or else the latest.
 pub fn Kitchen.lift(edit self, index: Size?) {
+  spec cuts = cuts_on(old @board)
+  claim succeeds == ((index else 0) < cuts.size)
   claim if fails { identical(self, old self) }
+  claim if succeeds {
+    identical(cuts_on(@board), cuts.without(index else (cuts.size - 1)))
+  }
+
   claim @board?.toughness == (old @board)?.toughness and @bowl == old @bowl
 
   edit sheet = @board else fail Refusal.no_sheet

@@ -68,10 +68,27 @@ test "whatever is played, the sheet and the ledger add up" (seed: u32, moves: Mo
 }
 
 test "looking around changes nothing" {
-  var stall = Game(1)
-  for line in ["mix", "roll", "fill"] { _ = respond(edit stall, line) }
+  var stall = after_typing(["mix", "roll", "fill"])
   before = copy stall
   reply = respond(edit stall, each("", "look", "orders", "cutters", "help"))
   expect not reply.lines.is_empty() and not reply.is_last
   expect stall == before
+}
+
+fn after_typing(lines: [Str]) -> Game {
+  var stall = Game(1)
+  for line in lines { _ = respond(edit stall, line) }
+  stall
+}
+
+fn shapes_cut(stall: Game) -> List<Shape> {
+  stall.kitchen.cookies_so_far().map(cookie => cookie.shape)
+}
+
+test "a cut is lifted by its letter, or else it's the latest" {
+  cut: List<Str> = ["buy star", "buy moon", "mix", "roll", "star d2", "square f5", "moon c5"]
+  expect shapes_cut(after_typing(cut + ["lift a"])) == [:square, :moon]
+  expect shapes_cut(after_typing(cut + ["lift b"])) == [:star, :moon]
+  expect shapes_cut(after_typing(cut + [each("lift c", "lift")])) == [:star, :square]
+  expect shapes_cut(after_typing(cut + ["lift d"])) == [:star, :square, :moon]
 }
