@@ -2,7 +2,8 @@
 import random
 import ./apprentice
 import ./customers { Order }
-import ./kitchen { Kitchen, cuts_on }
+import ./dough
+import ./kitchen { Kitchen, are_cut_from, cuts_on, handling_in }
 import ./market { Market }
 import ./orders { first_orders, newcomer, repeat_order }
 import ./rolling { max_sheet_squares }
@@ -85,6 +86,10 @@ pub fn Game.act(edit self, action: Action) {
     identical(cuts_on(@kitchen.board), cuts.without(index else (cuts.size - 1)))
   }
 
+  claim if succeeds { keeps_dough(action, old @kitchen, @kitchen) }
+  claim if succeeds { keeps_toughness(action, old @kitchen, @kitchen) }
+  claim if succeeds { keeps_cookies(action, old @kitchen, @kitchen) }
+
   if @is_over() { fail Refusal.season_is_over }
   match action {
     :buy(shape) => @buy(shape)
@@ -99,6 +104,50 @@ pub fn Game.act(edit self, action: Action) {
     :trash => @kitchen.trash_scraps()
     :sleep => @sleep()
     :market => @go_to_market()
+  }
+}
+
+// Only mixing makes dough, and it only leaves the kitchen by the trash or the market. A Kitchen's
+// own claim says that the rest is still there.
+spec fn keeps_dough(action: Action, before: Kitchen, after: Kitchen) -> Bool {
+  (sold, wasted) = match action {
+    :trash => (0, before.bowl.squares)
+    :market => (before.rack.sum(cookie => cookie.squares), before.fresh + before.bowl.squares)
+    else => (0, 0)
+  }
+
+  after.mixed == before.mixed + (if action is :mix { 48 } else { 0 })
+    and after.marketed == before.marketed + sold
+    and after.trashed == before.trashed + wasted
+}
+
+// Toughness only leaves the kitchen with the dough that holds it, by the trash or the market.
+spec fn keeps_toughness(action: Action, before: Kitchen, after: Kitchen) -> Bool {
+  gained = handling_in(after) - handling_in(before)
+  is_bowl_as_tough = after.bowl.toughness == before.bowl.toughness
+  match action {
+    :reroll(_) => {
+      gained > 0 and is_bowl_as_tough and (after.board?.toughness else 0) > before.bowl.toughness
+    }
+    :roll(_) | :blend(_, _) => gained >= 0 and is_bowl_as_tough
+    :bake => gained >= 0
+    :sleep => gained >= 0 and after.bowl.toughness >= before.bowl.toughness
+    :trash => gained == -dough.handling(before.bowl)
+    :market => after.mixed == after.marketed + after.trashed
+    else => gained == 0 and is_bowl_as_tough and after.board?.toughness == before.board?.toughness
+  }
+}
+
+// A cookie is as tough as the sheet that it was cut from, and stays as it is until the market.
+spec fn keeps_cookies(action: Action, before: Kitchen, after: Kitchen) -> Bool {
+  match action {
+    :bake => {
+      before.board is some(sheet)
+        and before.rack.is_prefix_of(after.rack)
+        and are_cut_from(after.rack[before.rack.size..], sheet)
+    }
+    :market => after.rack.is_empty()
+    else => after.rack == before.rack
   }
 }
 

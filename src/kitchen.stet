@@ -42,6 +42,22 @@ pub spec fn cuts_on(board: Sheet?) -> [Cut] {
   if board is some(sheet) { sheet.cuts } else { [] }
 }
 
+// All the toughness in the kitchen, added up over its squares. Fresh dough has none.
+pub spec fn handling_in(kitchen: Kitchen) -> Int {
+  squares_on(kitchen.board) * (kitchen.board?.toughness else 0)
+    + handling(kitchen.bowl)
+    + kitchen.rack.sum(cookie => cookie.squares * cookie.toughness)
+}
+
+// One cookie for each cut, with that cut's shape and size and the sheet's toughness.
+pub spec fn are_cut_from(cookies: [Cookie], sheet: Sheet) -> Bool {
+  cookies.size == sheet.cuts.size and every at, cut in sheet.cuts {
+    cookies[at].shape == cut.shape
+      and cookies[at].squares == cut.spots.size
+      and cookies[at].toughness == sheet.toughness
+  }
+}
+
 pub fn Kitchen.new() -> Kitchen { Kitchen {} }
 
 pub fn Kitchen.mix(edit self) {
@@ -120,6 +136,8 @@ pub fn Kitchen.bake(edit self) {
       and handling(@bowl) >= handling(old @bowl) + sheet.uncut.size * sheet.toughness
   }
 
+  claim handling_in(self) >= handling_in(old self)
+
   sheet = @board else fail Refusal.no_sheet
   @rack.append(cookies_from(sheet))
   @bowl = @bowl.blended(sheet.scraps())
@@ -132,8 +150,7 @@ pub fn Kitchen.cookies_so_far(self) -> List<Cookie> {
 }
 
 fn cookies_from(sheet: Sheet) -> List<Cookie> {
-  claim result.size == sheet.cuts.size
-  claim every cookie in result { cookie.toughness == sheet.toughness }
+  claim are_cut_from(result, sheet)
 
   sheet.cuts.map(cut => Cookie {
     shape: cut.shape,
@@ -154,6 +171,7 @@ pub fn Kitchen.trash_scraps(edit self) {
 pub fn Kitchen.rest_overnight(edit self) {
   claim if fails { identical(self, old self) }
   claim @bowl.squares == old @bowl.squares and @bowl.toughness >= old @bowl.toughness
+  claim identical(self, Kitchen { ..old self, bowl: @bowl })
 
   if @board is not none { fail Refusal.board_in_use }
   @bowl = @bowl.after_a_night()

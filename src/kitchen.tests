@@ -44,3 +44,12 @@ test "dough that's left on market day goes in the trash" {
   expect kitchen.pack_for_market().size == 1
   expect (kitchen.mixed, kitchen.marketed, kitchen.trashed) == (96, 4, 92)
 }
+
+test "a cookie is as tough in the morning as when it was baked" {
+  var kitchen = after_one_cookie()
+  kitchen.roll(44, 0, seed: 2)
+  kitchen.stamp(Cut(:square, :up, Spot { column: 3, row: 3 }))
+  kitchen.bake()
+  kitchen.rest_overnight()
+  expect kitchen.pack_for_market().map(cookie => Int(cookie.toughness)) == [0, 10]
+}
