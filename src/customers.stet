@@ -21,9 +21,22 @@ pub data Order { customer: Customer, shape: Shape, count: Count }
 
 pub type Opinion = enjoys | grumbles | refuses
 
+// The same rule as `Order.opinion`, written out in the numbers that the player is given.
+spec fn opinion_by_toughness(taste: Texture, toughness: Int) -> Opinion {
+  match taste {
+    :melting => if toughness < 3 { :enjoys } else if toughness < 10 { :grumbles } else { :refuses }
+    :tender => if toughness < 10 { :enjoys } else if toughness < 20 { :grumbles } else { :refuses }
+    :chewy => if toughness < 20 { :enjoys } else { :grumbles }
+    :tough => :enjoys
+  }
+}
+
 // A customer puts up with a cookie that's one texture too tough, but never with the wrong shape.
 pub fn Order.opinion(self, cookie: Cookie) -> Opinion {
   claim if cookie.shape != @shape { result is :refuses }
+  claim if cookie.shape == @shape {
+    result == opinion_by_toughness(@customer.taste, cookie.toughness)
+  }
 
   if cookie.shape != @shape { return :refuses }
   too_tough_by = Int(texture_of(cookie.toughness)) - Int(@customer.taste)
@@ -49,6 +62,7 @@ pub proof fn tougher_never_pays_more(order: Order, tender: Cookie, tough: Cookie
 pub type Basket { pub readonly order: Order, pub readonly cookies: List<Cookie> }
   claim @cookies.size <= @order.count
   claim every cookie in @cookies { cookie.shape == @order.shape }
+  claim every cookie in @cookies { @order.opinion(cookie) is not :refuses }
 
 pub fn Basket.new(order: Order) -> Basket { Basket { order, cookies: [] } }
 

@@ -26,18 +26,29 @@ pub spec fn worth(order: Order?) -> Int {
   if order is some(placed) { placed.count * placed.shape.cents } else { 0 }
 }
 
+// The whole order, and none of it too tough for the customer.
+pub spec fn is_perfect(basket: Basket) -> Bool {
+  basket.cookies.size == basket.order.count
+    and basket.cookies.all(cookie => basket.order.opinion(cookie) is :enjoys)
+}
+
+pub spec fn is_under_half(basket: Basket) -> Bool { 2 * basket.cookies.size < basket.order.count }
+
 // Returns none if the customer isn't coming back.
 pub fn repeat_order(basket: Basket) -> Order? {
   claim if result is some(next) { next.customer == basket.order.customer }
 
-  // A full order of cookies that the customer enjoys always earns a more valuable one.
-  claim if basket.cookies.size == basket.order.count
-      and basket.cookies.all(cookie => basket.order.opinion(cookie) is :enjoys) {
-    worth(result) > worth(basket.order)
-  }
+  // A full order of cookies that the customer enjoys earns a more valuable one, and nothing else
+  // does.
+  claim (worth(result) > worth(basket.order)) == is_perfect(basket)
 
   // Delivering half keeps an order, and delivering less shrinks it.
-  claim (worth(result) < worth(basket.order)) == (2 * basket.cookies.size < basket.order.count)
+  claim (worth(result) < worth(basket.order)) == is_under_half(basket)
+  claim if not is_perfect(basket) and not is_under_half(basket) { result == basket.order }
+  claim if is_under_half(basket) {
+    (result?.count else 0) == basket.order.count / 2
+      and (result is none or result?.shape == basket.order.shape)
+  }
 
   order = basket.order
   match verdict(basket) {

@@ -25,6 +25,8 @@ test "a delighted customer wants more, and then something more awkward" {
 test "a grumble or a short order gets the same order again" {
   expect next(served(:star, 2, [0, 15])) == (:star, 2)
   expect next(served(:star, 4, [0, 0])) == (:star, 4)
+  expect next(served(:star, 4, [0, 0, 0])) == (:star, 4)
+  expect next(served(:star, 4, [15, 15, 15, 15])) == (:star, 4)
 }
 
 test "less than half an order halves it, and then loses it" {
