@@ -69,6 +69,10 @@ pub fn Basket.new(order: Order) -> Basket { Basket { order, cookies: [] } }
 // Returns whether the customer took the cookie. They only do if that's their opinion of it.
 pub fn Basket.offer(edit self, cookie: Cookie, opinion: Opinion) -> Bool {
   claim @order == old @order
+  claim result
+    == (opinion is not :refuses
+      and @order.opinion(cookie) == opinion
+      and (old @cookies).size < @order.count)
   claim @cookies == if result { old @cookies + [cookie] } else { old @cookies }
 
   if opinion is :refuses or @order.opinion(cookie) != opinion or @missing() == 0 { return false }

@@ -2,6 +2,7 @@
 import ./customers { Basket, Opinion, Order }
 import ./dough { Texture, texture_of }
 import ./kitchen { Cookie }
+import ./orders { is_perfect }
 
 pub const passers_by = 6
 
@@ -31,6 +32,15 @@ pub spec fn copies_in(baskets: [Basket], cookie: Cookie) -> Int {
   baskets.sum(basket => copies(basket.cookies, cookie))
 }
 
+pub spec fn would_take_none(basket: Basket, cookies: [Cookie]) -> Bool {
+  basket.cookies.size == basket.order.count
+    or every cookie in cookies { basket.order.opinion(cookie) is :refuses }
+}
+
+pub spec fn would_enjoy_none(basket: Basket, cookies: [Cookie]) -> Bool {
+  every cookie in cookies { basket.order.opinion(cookie) is not :enjoys }
+}
+
 pub fn sell(cookies: [Cookie], orders: [Order]) -> Market {
   // Each cookie goes to exactly one place.
   claim every cookie: Cookie {
@@ -42,6 +52,23 @@ pub fn sell(cookies: [Cookie], orders: [Order]) -> Market {
 
   // There's one basket for each order.
   claim is_permutation(result.baskets.map(basket => basket.order), orders)
+
+  // No regular goes without a cookie that they'd have bought, while it's left over.
+  claim every basket in result.baskets {
+    would_take_none(basket, result.walk_up) and would_take_none(basket, result.unsold)
+  }
+
+  // Nor does one make do with a tough cookie, while one that they'd have enjoyed is left over.
+  claim every basket in result.baskets {
+    is_perfect(basket)
+      or (would_enjoy_none(basket, result.walk_up) and would_enjoy_none(basket, result.unsold))
+  }
+
+  // Passers-by buy six of the leftovers, or all of them, and pass over none that's worth more.
+  claim result.walk_up.size == min(6, result.walk_up.size + result.unsold.size)
+  claim every bought in result.walk_up {
+    every left in result.unsold { walk_up_price(bought) >= walk_up_price(left) }
+  }
 
   var baskets = orders.sorted_by(order => Int(order.customer)).map(order => Basket(order))
 
@@ -55,12 +82,34 @@ pub fn sell(cookies: [Cookie], orders: [Order]) -> Market {
   Market { baskets, walk_up: rest, unsold }
 }
 
+// Whether every customer with this opinion of the cookie already has a full basket.
+spec fn has_no_taker(baskets: [Basket], cookie: Cookie, opinion: Opinion) -> Bool {
+  every basket in baskets {
+    basket.cookies.size == basket.order.count or basket.order.opinion(cookie) != opinion
+  }
+}
+
+// The same customers keep what they had, and have this opinion of anything that they've been given.
+spec fn has_only_filled(before: [Basket], after: [Basket], opinion: Opinion) -> Bool {
+  after.size == before.size and every at, basket in after {
+    basket.order == before[at].order
+      and before[at].cookies.is_prefix_of(basket.cookies)
+      and every added in before[at].cookies.size..basket.cookies.size {
+        basket.order.opinion(basket.cookies[added]) == opinion
+      }
+  }
+}
+
 // Returns the cookies that nobody took.
 fn hand_out(edit baskets: List<Basket>, cookies: [Cookie], opinion: Opinion) -> List<Cookie> {
   claim every each: Cookie {
     copies_in(baskets, each) + copies(result, each)
       == copies_in(old baskets, each) + copies(cookies, each)
   }
+
+  claim has_only_filled(old baskets, baskets, opinion)
+  claim every cookie in result { cookies.has(cookie) }
+  claim opinion is :refuses or every cookie in result { has_no_taker(baskets, cookie, opinion) }
 
   var rest = List<Cookie>()
   for cookie in cookies {
@@ -74,6 +123,9 @@ fn offer_in_turn(edit baskets: List<Basket>, cookie: Cookie, opinion: Opinion) -
   claim every each: Cookie {
     copies_in(baskets, each) == copies_in(old baskets, each) + Int(result and each == cookie)
   }
+
+  claim has_only_filled(old baskets, baskets, opinion)
+  claim result or opinion is :refuses or has_no_taker(baskets, cookie, opinion)
 
   for edit basket in baskets {
     if basket.offer(cookie, opinion) { return true }

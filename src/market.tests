@@ -28,6 +28,13 @@ test "nobody grumbles over a cookie that another customer would enjoy" {
   expect market.baskets.map(basket => basket.cookies.size) == [0, 1]
 }
 
+test "the fussiest customer is served first, whatever order they came in" {
+  cookie = baked(:star, :melting)
+  market = sell([cookie], [stars_for(:tam, 1), stars_for(:hotel, 1), stars_for(:nurse, 1)])
+  expect market.baskets.map(basket => (basket.order.customer, basket.cookies.size))
+    == [(:hotel, 1), (:nurse, 0), (:tam, 0)]
+}
+
 test "passers-by buy the six best leftovers" {
   market = sell(List.filled(6, baked(:square, :melting)) + [baked(:swan, :chewy)], [])
   expect market.cents() == 152 + 5 * 30
