@@ -1,11 +1,11 @@
 // The stall: its money, its cutters and its hours, and what each of the player's actions costs.
 import random
 import ./apprentice
-import ./customers { Order }
+import ./customers { Basket, Order }
 import ./dough
 import ./kitchen { Kitchen, are_cut_from, cuts_on, handling_in }
 import ./market { Market }
-import ./orders { first_orders, newcomer, repeat_order }
+import ./orders { carries_orders_over, first_orders, has_one_each, is_perfect, next_orders, worth }
 import ./rolling { max_sheet_squares }
 import ./shapes { Cut, Shape, Spot, Turn }
 
@@ -56,6 +56,7 @@ pub type Game {
   pub readonly orders: List<Order> = first_orders,
   pub readonly last_market: Market? = none,
 }
+  claim has_one_each(@orders)
 
 pub fn Game.new(seed: u32) -> Game { Game { seed, kitchen: Kitchen() } }
 
@@ -89,6 +90,16 @@ pub fn Game.act(edit self, action: Action) {
   claim if succeeds { keeps_dough(action, old @kitchen, @kitchen) }
   claim if succeeds { keeps_toughness(action, old @kitchen, @kitchen) }
   claim if succeeds { keeps_cookies(action, old @kitchen, @kitchen) }
+
+  // The market gets the whole rack and every order, and nothing else changes an order.
+  claim if succeeds and action is :market {
+    @last_market == market.sell(old @kitchen.rack, old @orders)
+      and @last_market is some(sales)
+      and carries_orders_over(sales.baskets, @orders)
+      and is_fair_to_regulars(sales.baskets, @orders)
+  } else {
+    @orders == old @orders
+  }
 
   if @is_over() { fail Refusal.season_is_over }
   match action {
@@ -148,6 +159,21 @@ spec fn keeps_cookies(action: Action, before: Kitchen, after: Kitchen) -> Bool {
     }
     :market => after.rack.is_empty()
     else => after.rack == before.rack
+  }
+}
+
+// Pleasing a customer never costs their order, and anything less never earns a bigger one.
+spec fn is_fair_to_regulars(baskets: [Basket], next_week: [Order]) -> Bool {
+  every basket in baskets {
+    if is_perfect(basket) {
+      any order in next_week {
+        order.customer == basket.order.customer and worth(order) > worth(basket.order)
+      }
+    } else {
+      every order in next_week {
+        if order.customer == basket.order.customer { worth(order) <= worth(basket.order) }
+      }
+    }
   }
 }
 
@@ -237,8 +263,7 @@ fn Game.go_to_market(edit self) {
   @hours = Day.friday.hours
 
   var luck = @luck()
-  @orders = sales.baskets.filter_map(repeat_order)
-  if newcomer(sales.baskets, edit luck) is some(order) { @orders.push(order) }
+  @orders = next_orders(sales.baskets, edit luck)
   @last_market = sales
 }
 

@@ -1,3 +1,4 @@
+import ./customers { Customer }
 import ./dough { Dough }
 
 const middle = Spot { column: 3, row: 3 }
@@ -67,6 +68,16 @@ test "the market pays for the cookies, and sets next week's orders" {
     Order { customer: :vicar, shape: :star, count: 2 },
     Order { customer: :school, shape: :moon, count: 3 },
   ]
+}
+
+test "all seven customers come back when they're delighted" {
+  one_each = Customer.all.map(customer => Order { customer, shape: :square, count: 1 })
+  var game = Game { ..Game(1), orders: one_each }
+  for action in [Action.mix, :roll(none), :apprentice(none), :bake, :sleep, :market] {
+    game.act(action)
+  }
+
+  expect game.orders == one_each.map(order => Order { ..order, count: 2 })
 }
 
 test "an idle stall always has a customer, until the season ends" (seed: u32) {

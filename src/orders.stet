@@ -64,7 +64,11 @@ pub fn repeat_order(basket: Basket) -> Order? {
 }
 
 // Word of mouth brings one new customer, if anyone was delighted. It's never one who has just left.
-pub fn newcomer(baskets: [Basket], edit rng: Rng) -> Order? {
+fn newcomer(baskets: [Basket], edit rng: Rng) -> Order? {
+  claim if result is some(order) {
+    every basket in baskets { basket.order.customer != order.customer }
+  }
+
   regulars = baskets.count(basket => repeat_order(basket) is not none)
   is_recommended = baskets.any(basket => verdict(basket) is :delighted)
   if not is_recommended and regulars >= few_regulars { return none }
@@ -74,4 +78,39 @@ pub fn newcomer(baskets: [Basket], edit rng: Rng) -> Order? {
   customer = try rng.choice(strangers)
   shapes = Shape.all.filter(shape => shape is not :swan)
   Order { customer, shape: shapes[rng.below(shapes.size)], count: rng.between(2, 4) }
+}
+
+// No customer has two orders.
+pub spec fn has_one_each(orders: [Order]) -> Bool { orders.all_distinct(order => order.customer) }
+
+// Each repeat order is on next week's list, and no regular has any other.
+pub spec fn carries_orders_over(baskets: [Basket], next_week: [Order]) -> Bool {
+  every basket in baskets {
+    (if repeat_order(basket) is some(repeat) { next_week.has(repeat) })
+      and every order in next_week {
+        if order.customer == basket.order.customer { repeat_order(basket) == order }
+      }
+  }
+}
+
+// The repeat orders, and any newcomer's.
+pub fn next_orders(baskets: [Basket], edit rng: Rng) -> List<Order> {
+  proved require has_one_each(baskets.map(basket => basket.order))
+  claim has_one_each(result)
+  claim carries_orders_over(baskets, result)
+
+  var orders = baskets.filter_map(repeat_order)
+
+  // Only this week's customers have repeat orders, so a newcomer can't have one already.
+  prove has_one_each(orders)
+  prove every order in orders {
+    any basket in baskets { basket.order.customer == order.customer }
+  }
+
+  if newcomer(baskets, edit rng) is some(order) {
+    prove every other in orders { other.customer != order.customer }
+    orders.push(order)
+  }
+
+  orders
 }
