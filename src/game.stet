@@ -1,12 +1,12 @@
 // The stall: its money, its cutters and its hours, and what each of the player's actions costs.
 import random
 import ./apprentice
-import ./customers { Basket, Order }
-import ./dough
-import ./kitchen { Kitchen, are_cut_from, cuts_on, handling_in }
+import ./customers { Order }
+import ./kitchen { Kitchen, cuts_on }
 import ./market { Market }
-import ./orders { carries_orders_over, first_orders, has_one_each, is_perfect, next_orders, worth }
+import ./orders { carries_orders_over, first_orders, has_one_each, next_orders }
 import ./rolling { max_sheet_squares }
+import ./rules
 import ./shapes { Cut, Shape, Spot, Turn }
 
 pub const season_weeks = 6
@@ -87,16 +87,16 @@ pub fn Game.act(edit self, action: Action) {
     identical(cuts_on(@kitchen.board), cuts.without(index else (cuts.size - 1)))
   }
 
-  claim if succeeds { keeps_dough(action, old @kitchen, @kitchen) }
-  claim if succeeds { keeps_toughness(action, old @kitchen, @kitchen) }
-  claim if succeeds { keeps_cookies(action, old @kitchen, @kitchen) }
+  claim if succeeds { rules.keeps_dough(action, old @kitchen, @kitchen) }
+  claim if succeeds { rules.keeps_toughness(action, old @kitchen, @kitchen) }
+  claim if succeeds { rules.keeps_cookies(action, old @kitchen, @kitchen) }
 
   // The market gets the whole rack and every order, and nothing else changes an order.
   claim if succeeds and action is :market {
     @last_market == market.sell(old @kitchen.rack, old @orders)
       and @last_market is some(sales)
       and carries_orders_over(sales.baskets, @orders)
-      and is_fair_to_regulars(sales.baskets, @orders)
+      and rules.is_fair_to_regulars(sales.baskets, @orders)
   } else {
     @orders == old @orders
   }
@@ -115,65 +115,6 @@ pub fn Game.act(edit self, action: Action) {
     :trash => @kitchen.trash_scraps()
     :sleep => @sleep()
     :market => @go_to_market()
-  }
-}
-
-// Only mixing makes dough, and it only leaves the kitchen by the trash or the market. A Kitchen's
-// own claim says that the rest is still there.
-spec fn keeps_dough(action: Action, before: Kitchen, after: Kitchen) -> Bool {
-  (sold, wasted) = match action {
-    :trash => (0, before.bowl.squares)
-    :market => (before.rack.sum(cookie => cookie.squares), before.fresh + before.bowl.squares)
-    else => (0, 0)
-  }
-
-  after.mixed == before.mixed + (if action is :mix { 48 } else { 0 })
-    and after.marketed == before.marketed + sold
-    and after.trashed == before.trashed + wasted
-}
-
-// Toughness only leaves the kitchen with the dough that holds it, by the trash or the market.
-spec fn keeps_toughness(action: Action, before: Kitchen, after: Kitchen) -> Bool {
-  gained = handling_in(after) - handling_in(before)
-  is_bowl_as_tough = after.bowl.toughness == before.bowl.toughness
-  match action {
-    :reroll(_) => {
-      gained > 0 and is_bowl_as_tough and (after.board?.toughness else 0) > before.bowl.toughness
-    }
-    :roll(_) | :blend(_, _) => gained >= 0 and is_bowl_as_tough
-    :bake => gained >= 0
-    :sleep => gained >= 0 and after.bowl.toughness >= before.bowl.toughness
-    :trash => gained == -dough.handling(before.bowl)
-    :market => after.mixed == after.marketed + after.trashed
-    else => gained == 0 and is_bowl_as_tough and after.board?.toughness == before.board?.toughness
-  }
-}
-
-// A cookie is as tough as the sheet that it was cut from, and stays as it is until the market.
-spec fn keeps_cookies(action: Action, before: Kitchen, after: Kitchen) -> Bool {
-  match action {
-    :bake => {
-      before.board is some(sheet)
-        and before.rack.is_prefix_of(after.rack)
-        and are_cut_from(after.rack[before.rack.size..], sheet)
-    }
-    :market => after.rack.is_empty()
-    else => after.rack == before.rack
-  }
-}
-
-// Pleasing a customer never costs their order, and anything less never earns a bigger one.
-spec fn is_fair_to_regulars(baskets: [Basket], next_week: [Order]) -> Bool {
-  every basket in baskets {
-    if is_perfect(basket) {
-      any order in next_week {
-        order.customer == basket.order.customer and worth(order) > worth(basket.order)
-      }
-    } else {
-      every order in next_week {
-        if order.customer == basket.order.customer { worth(order) <= worth(basket.order) }
-      }
-    }
   }
 }
 
