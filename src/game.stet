@@ -87,9 +87,16 @@ pub fn Game.act(edit self, action: Action) {
     identical(cuts_on(@kitchen.board), cuts.without(index else (cuts.size - 1)))
   }
 
+  // The apprentice only adds to the player's cuts.
+  claim if action is :apprentice(_) { cuts.is_prefix_of(cuts_on(@kitchen.board)) }
+
   claim if succeeds { rules.keeps_dough(action, old @kitchen, @kitchen) }
   claim if succeeds { rules.keeps_toughness(action, old @kitchen, @kitchen) }
   claim if succeeds { rules.keeps_cookies(action, old @kitchen, @kitchen) }
+
+  claim if succeeds {
+    @cents == old @cents + rules.earnings(action, old self, self)
+  }
 
   // The market gets the whole rack and every order, and nothing else changes an order.
   claim if succeeds and action is :market {
@@ -181,7 +188,9 @@ fn Game.call_apprentice(edit self, only: Shape?) {
   cutters = @cutters.filter(shape => only is none or only == shape)
   cuts = apprentice.plan(sheet, cutters, @forecast().baskets)
   if cuts.is_empty() { fail Refusal.no_gap }
-  for cut in cuts {
+  for at, cut in cuts {
+    invariant identical(cuts_on(@kitchen.board), cuts_on(old @kitchen.board) + cuts[..at])
+
     @kitchen.stamp(cut) catch _ { panic("the plan was tried on a copy of this sheet") }
   }
 

@@ -70,6 +70,11 @@ test "the market pays for the cookies, and sets next week's orders" {
   ]
 }
 
+test "what the passers-by pay goes in the till" {
+  game = after([:buy(:moon), :mix, :roll(none), :stamp(:moon, middle, :up), :bake, :sleep, :market])
+  expect game.cents == 2000 - 400 - 500 + 55
+}
+
 test "all seven customers come back when they're delighted" {
   one_each = Customer.all.map(customer => Order { customer, shape: :square, count: 1 })
   var game = Game { ..Game(1), orders: one_each }

@@ -67,3 +67,23 @@ test "no other sharing has more cookies enjoyed" (stars: Stars, wants: Wants) {
   expect market.baskets.sum(basket => basket.cookies.size - basket.grumbles())
     == most_enjoyed(stars, orders.map(order => (order.customer, Int(order.count))))
 }
+
+// The claims about the till use these same prices, so here they're set beside the figures.
+test "each regular pays their own price for a star, by its texture" {
+  (customer, prices) = each(
+    (Customer.odile, [238, 119, 0, 0]),
+    (Customer.hotel, [238, 119, 0, 0]),
+    (Customer.vicar, [204, 204, 102, 0]),
+    (Customer.nurse, [204, 204, 102, 0]),
+    (Customer.school, [170, 170, 170, 85]),
+    (Customer.twins, [170, 170, 170, 85]),
+    (Customer.tam, [136, 136, 136, 136]),
+  )
+
+  expect Texture.all.map(texture => stars_for(customer, 1).price(baked(:star, texture))) == prices
+}
+
+test "passers-by pay a share of each shape's price" {
+  expect Texture.all.map(texture => walk_up_price(baked(:star, texture))) == [85, 85, 68, 34]
+  expect Shape.all.map(shape => walk_up_price(baked(shape, :melting))) == [30, 55, 85, 140, 190]
+}

@@ -2,8 +2,9 @@
 // apart from the code that it judges, so that one slip can't change both.
 import ./customers { Basket, Order }
 import ./dough
-import ./game { Action }
-import ./kitchen { Kitchen, are_cut_from, handling_in }
+import ./game { Action, Game }
+import ./kitchen { Kitchen, are_cut_from, cuts_on, handling_in }
+import ./market { Market, walk_up_price }
 import ./orders { is_perfect, worth }
 
 // Only mixing makes dough, and it only leaves the kitchen by the trash or the market. A Kitchen's
@@ -63,4 +64,21 @@ pub spec fn is_fair_to_regulars(baskets: [Basket], next_week: [Order]) -> Bool {
       }
     }
   }
+}
+
+// What an action adds to the till, in cents. It's negative for a cost.
+pub spec fn earnings(action: Action, before: Game, after: Game) -> Int {
+  match action {
+    :buy(shape) => -shape.cutter_cents
+    :mix => -500
+    :apprentice(_) => -25 * (cuts_on(after.kitchen.board).size - cuts_on(before.kitchen.board).size)
+    :market => if after.last_market is some(sales) { takings(sales) } else { 0 }
+    else => 0
+  }
+}
+
+// Every cookie that's sold is paid for, whether a regular or a passer-by bought it.
+spec fn takings(sales: Market) -> Int {
+  sales.baskets.sum(basket => basket.cookies.sum(cookie => basket.order.price(cookie)))
+    + sales.walk_up.sum(walk_up_price)
 }
