@@ -15,6 +15,10 @@ pub fn welcome(game: Game) -> Reply {
 }
 
 pub fn respond(edit game: Game, line: Str) -> Reply {
+  // A line is one action at most, and it costs nothing unless that action is accepted.
+  claim Game.act.calls.size <= 1
+  claim identical(game, old game) or Game.act returned _
+
   command = commands.parse(line) catch mistake { return Reply { lines: [mistake.message] } }
   match command {
     :act(action) => act(edit game, action)
