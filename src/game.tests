@@ -1,5 +1,6 @@
 import ./customers { Customer }
 import ./dough { Dough }
+import ./session
 
 const middle = Spot { column: 3, row: 3 }
 
@@ -110,4 +111,18 @@ test "the apprentice is paid for each cut, even one that's lifted" {
   cuts = game.kitchen.cookies_so_far().size - 1
   game.act(:lift(none))
   expect cuts > 0 and game.cents == 1500 - 25 * cuts
+}
+
+test "the closing lines name the prize that the till has reached" {
+  (cents, prize) = each(
+    (9_999, "Another $0.01 would have won the Bronze Spoon."),
+    (10_000, "The market awards you the Bronze Spoon!"),
+    (14_999, "The market awards you the Bronze Spoon!"),
+    (15_000, "The market awards you the Silver Sieve!"),
+    (19_999, "The market awards you the Silver Sieve!"),
+    (20_000, "The market awards you the Golden Rolling Pin!"),
+  )
+
+  var game = Game { ..Game(1), week: 6, day: :saturday, cents }
+  expect session.respond(edit game, "market").lines.any(line => line == prize)
 }

@@ -34,6 +34,17 @@ test "less than half an order halves it, and then loses it" {
   expect next(served(:star, 1, [])) is none
 }
 
+test "a newcomer orders two to four of anything but swans" (seed: u32) {
+  var rng = random.new(seed)
+  expect newcomer([], edit rng) is some(order) and 2 <= order.count <= 4 and order.shape != :swan
+}
+
+test "two regulars are too few, even if both are content" (seed: u32) {
+  var rng = random.new(seed)
+  content = List.filled(2, served(:star, 2, [0]))
+  expect newcomer(content + [served(:star, 1, [])], edit rng) is not none
+}
+
 test "delight brings a stranger, and so does an empty stall" (seed: u32) {
   var rng = random.new(seed)
   pleased = List.filled(3, served(:star, 1, [0]))

@@ -55,11 +55,28 @@ fn check_ledger(stall: Game, batches: Int) {
   expect numbers[1..].sum() == 48 * batches
 }
 
-test "whatever is played, the sheet and the ledger add up" (seed: u32, moves: Moves) {
+// Reads each amount of money in a line, in cents.
+fn amounts_in(line: Str) -> List<Int> {
+  line.words().filter(word => word.contains("$")).map(word => {
+    word.trim_chars(ascii_set(",.")).replace("$", "").replace(".", "").to_int() else panic("money")
+  })
+}
+
+// The sales that are listed add up to the takings, which are what the till has gained.
+fn check_takings(report: [Text], cents_before: Int, cents_after: Int) {
+  at = report.find_where(line => line.starts_with("You take")) else panic("there are takings")
+  sales = report[..at].sum(line => amounts_in(line).sum())
+  expect amounts_in(report[at]) == [sales, cents_before + sales]
+  expect cents_after == cents_before + sales
+}
+
+test "whatever is played, the sheet, the ledger and the takings add up" (seed: u32, moves: Moves) {
   var stall = Game(seed), batches = 0
   script = moves.map(typed).join("\n")
   for line in script.lines() {
+    cents_before = stall.cents
     reply = respond(edit stall, line)
+    if reply.lines[0] == "MARKET DAY" { check_takings(reply.lines, cents_before, stall.cents) }
     if reply.lines[0].starts_with("You mix") { batches += 1 }
     check_drawing(stall)
     check_ledger(stall, batches)
@@ -91,4 +108,67 @@ test "a cut is lifted by its letter, or else it's the latest" {
   expect shapes_cut(after_typing(cut + ["lift b"])) == [:star, :moon]
   expect shapes_cut(after_typing(cut + [each("lift c", "lift")])) == [:star, :square]
   expect shapes_cut(after_typing(cut + ["lift d"])) == [:star, :square, :moon]
+}
+
+test "the sheet in the README is the one that's printed" {
+  var stall = after_typing(["buy star", "buy rabbit", "mix", "roll", "star d2"])
+  expect respond(edit stall, "apprentice").lines.join("\n") == """
+    Your apprentice squeezes in 1 square, 1 star, 2 rabbits, for $1.00.
+         a b c d e f g h                This sheet is melting (toughness 0).
+      1      . . . .                    16 of 48 squares are uncut.
+      2 EEEE .AA .BB .BB                Cut: 1 square, 2 stars, 2 rabbits
+      3 EEEEAAAAAABB .BB                Still wanted:
+      4  .CCAACCAABBBBBB                  2 stars, tender or better
+      5  .CC .CCDDDDBB .                  3 squares, chewy or better
+      6   CCCCCC .DDDD .
+      7     CC .DDDD .
+    [week 1, Friday, 2h left | $0.00 | fresh 0 | scraps 0]
+    """
+}
+
+test "Friday's rerolls are still chewy at Saturday's market" {
+  friday: List<Str> = ["buy star", "mix", "roll", "bake", "reroll", "fill star", "bake", "sleep"]
+  var stall = after_typing(friday + ["mix", "roll", "fill square", "bake"])
+
+  // Of six chewy stars, the vicar buys four at half of $2.04, and passers-by two at 68 cents.
+  expect respond(edit stall, "market").lines.join("\n") == """
+    MARKET DAY
+      Madame Odile     0 of 2 rabbits   $0.00  let down, and cuts back to 1
+          "And what am I to put on the other plates?"
+      Reverend Pike    4 of 4 stars     $4.08  content, and orders the same
+          "I forgive you. My teeth may not."
+      The school       4 of 4 squares   $2.40  delighted, and orders 3 moons
+          "Five whole minutes of silence. Thank you."
+      Passers-by       6 cookies        $2.56
+    Your apprentice eats the rest: 2 squares.
+    You take $9.04, and now have $10.04.
+    You throw out 20 squares of leftover dough.
+    Of 96 squares mixed: 76 in cookies, 0 in the bowl, 20 in the trash.
+
+    Word gets around. You have a new regular: Old Tam.
+    Orders for week 2 of 6:
+      Madame Odile     1 rabbit, melting            $3.92 each  needs a cutter
+      Reverend Pike    4 stars, tender or better    $2.04 each  0 ready
+      The school       3 moons, chewy or better     $1.10 each  needs a cutter
+      Old Tam          4 stars, however tough       $1.36 each  0 ready
+    [week 2, Friday, 4h left | $10.04 | fresh 0 | scraps 0]
+    """
+}
+
+test "a refusal says why, and costs nothing" {
+  (line, reason) = each(
+    ("dance", "I don't know that command. Type help for the list."),
+    ("star d2", "You don't have that cutter. To get it, type: buy star"),
+    ("buy square", "You already have the square cutter."),
+    ("buy swan", "The swan cutter costs $15.00, in cash."),
+    ("fill", "Your apprentice can't find a gap that's big enough."),
+    ("lift z", "There's no such cut to lift."),
+    ("roll", "There's a sheet on the board. Bake it first."),
+    ("market", "The market is tomorrow. Type sleep first."),
+  )
+
+  var stall = after_typing(["mix", "roll", "fill"])
+  before = copy stall
+  expect respond(edit stall, line).lines.join("\n") == reason
+  expect stall == before
 }
