@@ -1,4 +1,5 @@
 import ./customers { Order }
+import ./kitchen { Cookie }
 import ./rolling { SheetSquares, outline }
 import ./shapes { Spot }
 
@@ -13,6 +14,16 @@ test "orders come first, if the dough is good enough for them" {
   order = Order { customer: :vicar, shape: :square, count: 2 }
   expect shapes_cut(0, order)[..3] == [Shape.square, :square, :rabbit]
   expect shapes_cut(30, order)[0] == :rabbit
+}
+
+test "a cookie that's been baked counts toward an order, unless it's too tough" {
+  (toughness, squares_first) = each((0, 1), (15, 2))
+  var basket = Basket(Order { customer: :vicar, shape: :square, count: 2 })
+  cookie = Cookie { shape: :square, squares: 4, toughness }
+  expect basket.offer(cookie, basket.order.opinion(cookie))
+
+  cuts = plan(Sheet(outline(48, seed: 1), 0), [:square, :rabbit], [basket])
+  expect cuts.find_where(cut => cut.shape is :rabbit) == squares_first
 }
 
 test "the apprentice fills every gap, around the player's cuts" (

@@ -106,6 +106,20 @@ test "the apprentice uses only the stall's cutters, and can be held to one" {
   expect game.act(:apprentice(:square)) fails Refusal.no_gap
 }
 
+test "the apprentice cuts for the stall's orders before its best seller" {
+  game = after([:buy(:moon), :mix, :roll(none), :apprentice(none)])
+  expect game.kitchen.cookies_so_far().find_where(cookie => cookie.shape is :moon) == 4
+}
+
+test "the forecast counts the rack and the sheet, as the market will" {
+  batch: List<Action> = [:mix, :roll(none), :stamp(:square, middle, :up)]
+  var game = after(batch + [:bake] + batch)
+  forecast = game.forecast()
+  expect forecast.cents() == 2 * 60
+  for action in [Action.bake, :sleep, :market] { game.act(action) }
+  expect game.last_market == forecast
+}
+
 test "the apprentice is paid for each cut, even one that's lifted" {
   var game = after([:mix, :roll(none), :stamp(:square, middle, :up), :apprentice(none)])
   cuts = game.kitchen.cookies_so_far().size - 1
