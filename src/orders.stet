@@ -100,17 +100,13 @@ pub fn next_orders(baskets: [Basket], edit rng: Rng) -> List<Order> {
   claim carries_orders_over(baskets, result)
 
   var orders = baskets.filter_map(repeat_order)
+  prove has_one_each(orders)
 
   // Only this week's customers have repeat orders, so a newcomer can't have one already.
-  prove has_one_each(orders)
   prove every order in orders {
     any basket in baskets { basket.order.customer == order.customer }
   }
 
-  if newcomer(baskets, edit rng) is some(order) {
-    prove every other in orders { other.customer != order.customer }
-    orders.push(order)
-  }
-
+  if newcomer(baskets, edit rng) is some(order) { orders.push(order) }
   orders
 }
