@@ -69,6 +69,9 @@ pub fn Game.act(edit self, action: Action) {
   // An action that's refused costs nothing.
   claim if fails { identical(self, old self) }
 
+  // The player is never stuck: with no money, dough or time, they can still finish the week.
+  claim if old @week <= 6 and rules.moves_on(action, old self) { succeeds }
+
   // A cut goes where the player says, whenever it fits there, and the one they name is lifted.
   spec cuts = cuts_on(old @kitchen.board)
   claim if action is :stamp(shape, spot, turn) {
@@ -90,6 +93,7 @@ pub fn Game.act(edit self, action: Action) {
   // The apprentice only adds to the player's cuts.
   claim if action is :apprentice(_) { cuts.is_prefix_of(cuts_on(@kitchen.board)) }
 
+  // The dough, the cookies and the money carry over from each action to the next.
   claim if succeeds { rules.keeps_dough(action, old @kitchen, @kitchen) }
   claim if succeeds { rules.keeps_toughness(action, old @kitchen, @kitchen) }
   claim if succeeds { rules.keeps_cookies(action, old @kitchen, @kitchen) }

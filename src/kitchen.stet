@@ -169,6 +169,7 @@ pub fn Kitchen.trash_scraps(edit self) {
 }
 
 pub fn Kitchen.rest_overnight(edit self) {
+  claim succeeds == (old @board is none)
   claim if fails { identical(self, old self) }
   claim @bowl.squares == old @bowl.squares and @bowl.toughness >= old @bowl.toughness
   claim identical(self, Kitchen { ..old self, bowl: @bowl })
@@ -179,6 +180,7 @@ pub fn Kitchen.rest_overnight(edit self) {
 
 // Returns the week's cookies. Raw dough won't keep until next week, so it goes in the trash.
 pub fn Kitchen.pack_for_market(edit self) -> List<Cookie> {
+  claim succeeds == (old @board is none)
   claim if fails { identical(self, old self) }
   claim if succeeds { result == old @rack and @rack.is_empty() }
   claim if succeeds { @mixed == @marketed + @trashed }

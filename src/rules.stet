@@ -7,6 +7,12 @@ import ./kitchen { Kitchen, are_cut_from, cuts_on, handling_in }
 import ./market { Market, walk_up_price }
 import ./orders { is_perfect, worth }
 
+// Whether this is the action that takes the week a step nearer to its end.
+pub spec fn moves_on(action: Action, game: Game) -> Bool {
+  if game.kitchen.board is not none { return action is :bake }
+  if game.day is :friday { action is :sleep } else { action is :market }
+}
+
 // Only mixing makes dough, and it only leaves the kitchen by the trash or the market. A Kitchen's
 // own claim says that the rest is still there.
 pub spec fn keeps_dough(action: Action, before: Kitchen, after: Kitchen) -> Bool {
