@@ -7,6 +7,9 @@
   so scraps from different sheets share their toughness in the same way.
 - **Does a night's rest soften scraps?** Real dough relaxes, but the spec says that scraps remember
   their handling. Here they keep all their toughness, and dry out a little more.
+- **Does a customer who left remember being let down?** Here they don't. After a week away they can
+  return as a newcomer, whose order may be bigger than the one they dropped. Rule 5 is taken to be about
+  the next week's order.
 - **Does the game end, and is it saved?** The spec doesn't say. It's a season of six weeks, played in
   one sitting, and nothing is written to disk.
 

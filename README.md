@@ -32,20 +32,59 @@ but want dough that's hardly been handled. Delight them at the `market`, and the
 more, or something harder to cut. `orders` shows who wants what, and `help` lists every command.
 
 ## What's proved
+These hold for every action, in any game. Most are claims on `Game.act`, with their terms in src/rules.stet.
+
+**Cuts**
 - No two cuts share a square, and none hangs off the sheet, whether you or the apprentice placed them.
+- A cutter that you own is stamped whenever it fits, and `lift` lifts the cut that you name. The
+  apprentice never moves or removes a cut of yours.
+
+**Dough**
 - Every square that's mixed is fresh dough, on the board, in a cookie, in the scrap bowl or in the trash.
   After a market, it's all in cookies or the trash.
+- Only `mix` makes dough. Only `trash` and `market` throw any away, and they never throw away a cookie.
 - A sheet of rerolled scraps is tougher than the bowl they came from. Blending shares toughness out but
-  never loses any, and a night's rest never softens scraps.
-- At the market, each cookie goes to one buyer or stays unsold. A regular only gets the shape they ordered,
-  and no more than they ordered, and never pays more for a tougher cookie.
-- A full order of cookies that the customer enjoys earns a more valuable order. An order shrinks exactly
-  when less than half of it was delivered.
-- An action that's refused changes nothing in the game.
+  never loses any, and a night's rest never softens scraps. Toughness only leaves the kitchen with the
+  dough that's trashed or taken to market.
+- Each cut bakes into one cookie of its shape, as tough as its sheet, which reaches the market unchanged.
 
-That a rolled sheet has as many squares as the dough it was made from is checked on every roll.
+**The market**
+- Each cookie goes to one buyer or stays unsold. A regular only gets the shape they ordered, no more than
+  they ordered, and nothing that's too tough for them to buy. They never pay more for a tougher cookie.
+- No regular goes short while a cookie that they'd buy is left over, or makes do with a tough one while
+  one that they'd enjoy is. Passers-by buy the six most valuable leftovers, or all if there are fewer.
+- The till gains the price of every cookie that's sold, to a regular or a passer-by. Otherwise it only
+  changes by the cost of a cutter, a batch or the apprentice's cuts.
+
+**Orders**
+- A full order of cookies that the customer enjoys earns a more valuable order, and nothing less does.
+  With at least half delivered, the order is otherwise repeated. With less, it's halved, and lost at zero.
+- Next week's list has every one of those orders, and no other for the same customers. Nobody has two
+  orders, and only the market changes the list.
+
+**Refusals**
+- A line that you type makes one action at most. If it makes none, or that one is refused, nothing in
+  the game changes.
+- Until the season ends, you can always bake a sheet. With the board clear, you can always sleep on
+  Friday and go to market on Saturday.
+
+### Where the proofs stop
+- They start from an action, and end at the state of the game. Reading a command and printing the
+  answer are only tested.
+- They take a cutter's squares from `Cut.new`, and use the game's own price lists. Those are only tested.
+- They look one market ahead. Someone who leaves and later returns counts as a newcomer (see NOTES.md).
+- They don't say that the program never crashes or hangs.
+
+## What's checked as it runs
+That a rolled sheet has as many squares as the dough it was made from is checked on every roll, and that
+the apprentice's cuts fit is checked as each is stamped. If either failed, the game would stop.
 
 ## What's only tested
-The squares that each cutter covers, reading commands, everything that's printed, prices and hours, who
-is served first, carrying the repeat orders into the next week, new customers, and that the apprentice
-leaves no gap that one of his cutters would fit.
+- Generated games are compared with a plain model (src/model.tests) after each action. That covers hours
+  and the calendar, which other actions are accepted, how much dough a roll takes, and exact toughness.
+- In generated games, the printed sheet, the dough ledger and the market's takings have to add up.
+- On generated sheets, the apprentice leaves no gap that one of his cutters would fit. In small generated
+  markets, no other sharing would have more cookies enjoyed.
+- Examples cover the squares that each cutter covers, reading commands, prices, who is served first, how
+  far a delighted customer's order grows, when a newcomer arrives and what they order, the forecast, what
+  the apprentice cuts first, the prizes and the main screens. The wording of the rest isn't checked.
