@@ -52,6 +52,15 @@ test "the season ends after six markets" with scenarios {
   })
 }
 
+test "a customer who won't be back doesn't return with a bigger order" with scenarios {
+  with_tool(() => {
+    output = played("sleep\nmarket\n".repeat(6))
+    farewell = "Reverend Pike    0 of 1 star      $0.00  let down, and won't be back"
+    (_, some(afterward)) = output.cut_text(farewell) else panic("he's let down three times")
+    expect not afterward.contains("Reverend Pike")
+  })
+}
+
 test "a cookie that's too tough doesn't cover an order" with scenarios {
   with_tool(() => {
     output = played("buy star\nmix\nroll\nbake\nreroll\nstar d2\norders\n")
