@@ -1,10 +1,10 @@
 // The stall: its money, its cutters and its hours, and what each of the player's actions costs.
 import random
 import ./apprentice
-import ./customers { Order }
+import ./customers { Customer, Order }
 import ./kitchen { Kitchen, cuts_on }
 import ./market { Market }
-import ./orders { carries_orders_over, first_orders, has_one_each, next_orders }
+import ./orders { carries_orders_over, first_orders, has_one_each, leavers, next_orders }
 import ./rolling { max_sheet_squares }
 import ./rules
 import ./shapes { Cut, Shape, Spot, Turn }
@@ -44,7 +44,8 @@ pub type Refusal =
   | market_is_tomorrow
   | season_is_over
 
-// `cents` is below zero while the stall owes the miller or the apprentice.
+// `cents` is below zero while the stall owes the miller or the apprentice. `lost` is the customers
+// who have left.
 pub type Game {
   pub readonly seed: u32,
   pub readonly week: Int = 1,
@@ -54,9 +55,13 @@ pub type Game {
   pub readonly cutters: List<Shape> = [:square],
   pub readonly kitchen: Kitchen,
   pub readonly orders: List<Order> = first_orders,
+  pub readonly lost: List<Customer> = [],
   pub readonly last_market: Market? = none,
 }
   claim has_one_each(@orders)
+
+  // A customer who has left never orders again.
+  claim every order in @orders { not @lost.has(order.customer) }
 
 pub fn Game.new(seed: u32) -> Game { Game { seed, kitchen: Kitchen() } }
 
@@ -111,6 +116,9 @@ pub fn Game.act(edit self, action: Action) {
   } else {
     @orders == old @orders
   }
+
+  // Nobody who leaves is forgotten, and nobody else is shut out.
+  claim rules.remembers_who_left(old self, self)
 
   if @is_over() { fail Refusal.season_is_over }
   match action {
@@ -218,6 +226,7 @@ fn Game.go_to_market(edit self) {
 
   var luck = @luck()
   @orders = next_orders(sales.baskets, edit luck)
+  @lost.append(leavers(sales.baskets))
   @last_market = sales
 }
 

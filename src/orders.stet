@@ -63,6 +63,11 @@ pub fn repeat_order(basket: Basket) -> Order? {
   }
 }
 
+// The customers who aren't coming back.
+pub fn leavers(baskets: [Basket]) -> List<Customer> {
+  baskets.filter(basket => repeat_order(basket) is none).map(basket => basket.order.customer)
+}
+
 // Word of mouth brings one new customer, if anyone was delighted. It's never one who has just left.
 fn newcomer(baskets: [Basket], edit rng: Rng) -> Order? {
   claim if result is some(order) {

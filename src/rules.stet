@@ -1,6 +1,6 @@
 // What each action has to keep true, for the claims on `Game.act`. None of this runs. It's written
 // apart from the code that it judges, so that one slip can't change both.
-import ./customers { Basket, Order }
+import ./customers { Basket, Customer, Order }
 import ./dough
 import ./game { Action, Game }
 import ./kitchen { Kitchen, are_cut_from, cuts_on, handling_in }
@@ -70,6 +70,20 @@ pub spec fn is_fair_to_regulars(baskets: [Basket], next_week: [Order]) -> Bool {
       }
     }
   }
+}
+
+// The lost customers are just those who had an order once, and have none now. A Game's own claim
+// says that they never get another.
+pub spec fn remembers_who_left(before: Game, after: Game) -> Bool {
+  every customer: Customer {
+    after.lost.has(customer)
+      == (before.lost.has(customer)
+        or (is_regular(customer, before) and not is_regular(customer, after)))
+  }
+}
+
+spec fn is_regular(customer: Customer, game: Game) -> Bool {
+  any order in game.orders { order.customer == customer }
 }
 
 // What an action adds to the till, in cents. It's negative for a cost.

@@ -1,4 +1,5 @@
 // Plays generated games, and checks the rules against what's printed for the player.
+import ./customers { Customer }
 import ./shapes { Shape, Turn }
 
 type Place = Int where 1 <= it <= 9
@@ -81,6 +82,45 @@ test "whatever is played, the sheet, the ledger and the takings add up" (seed: u
     check_drawing(stall)
     check_ledger(stall, batches)
     expect Set.of(stall.orders.map(order => order.customer)).size == stall.orders.size
+  }
+}
+
+// How a week's baking goes. Each pleases some customers and lets others down.
+table Week | text: Str {
+  idle     | ""
+  squares  | "mix\nroll\nfill square\nbake"
+  stars    | "buy star\nmix\nroll\nfill star\nbake"
+  chewy    | "buy moon\nmix\nroll\nbake\nreroll\nfill\nbake"
+  busy     | "buy star\nbuy moon\nmix\nroll\nfill\nbake\nmix\nroll\nfill\nbake"
+}
+
+fn named_in(report: [Text], phrase: Str) -> List<Customer> {
+  Customer.all.filter(customer => {
+    report.any(line => line.contains(phrase) and line.contains(customer.title))
+  })
+}
+
+test "all season, what's said about who leaves and who's new is true" (
+  seed: u32,
+  weeks: [Week; 6],
+) {
+  var stall = Game(seed), met = List<Customer>(), gone = List<Customer>()
+  for week in weeks {
+    regulars = stall.orders.map(order => order.customer)
+    expect not regulars.is_empty()
+    expect not regulars.any(customer => gone.has(customer))
+    met.extend(regulars)
+
+    for line in week.text.lines() + ["sleep"] { _ = respond(edit stall, line) }
+    report = respond(edit stall, "market").lines
+    expect report[0] == "MARKET DAY"
+    if stall.is_over() { break }
+
+    gone.append(named_in(report, "won't be back"))
+    newcomers = named_in(report, "a new regular")
+    expect not newcomers.any(customer => met.has(customer))
+    expect Set.of(stall.orders.map(order => order.customer))
+      == Set.of(regulars.filter(customer => not gone.has(customer)) + newcomers)
   }
 }
 
