@@ -7,9 +7,9 @@
   so scraps from different sheets share their toughness in the same way.
 - **Does a night's rest soften scraps?** Real dough relaxes, but the spec says that scraps remember
   their handling. Here they keep all their toughness, and dry out a little more.
-- **Does a customer who left remember being let down?** Here they don't. After a week away they can
-  return as a newcomer, whose order may be bigger than the one they dropped. Rule 5 is taken to be about
-  the next week's order.
+- **Can a customer who left be won back?** The spec doesn't say. Here they can't: the market report says
+  that they won't be back, and by rule 5 letting them down mustn't lead to a bigger order. They could
+  instead return with the one-cookie order that they dropped, if the report said so.
 - **Does the game end, and is it saved?** The spec doesn't say. It's a season of six weeks, played in
   one sitting, and nothing is written to disk.
 
@@ -48,5 +48,5 @@
 - A customer who gets at least half their order, but not a perfect one, repeats it. With less, they halve
   it, rounding down, and leave at zero.
 - One newcomer arrives after a market that delighted anyone, or left fewer than three regulars. There are
-  seven customers in all, and one who has left can return after a week away.
+  seven customers in all, and one who has left never returns, so a season has four newcomers at most.
 - The game ends after the sixth market, at `quit`, or when the input ends.

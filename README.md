@@ -61,6 +61,7 @@ These hold for every action, in any game. Most are claims on `Game.act`, with th
   With at least half delivered, the order is otherwise repeated. With less, it's halved, and lost at zero.
 - Next week's list has every one of those orders, and no other for the same customers. Nobody has two
   orders, and only the market changes the list.
+- A customer who has left never orders again.
 
 **Refusals**
 - A line that you type makes one action at most. If it makes none, or that one is refused, nothing in
@@ -72,7 +73,6 @@ These hold for every action, in any game. Most are claims on `Game.act`, with th
 - They start from an action, and end at the state of the game. Reading a command and printing the
   answer are only tested.
 - They take a cutter's squares from `Cut.new`, and use the game's own price lists. Those are only tested.
-- They look one market ahead. Someone who leaves and later returns counts as a newcomer (see NOTES.md).
 - They don't say that the program never crashes or hangs.
 
 ## What's checked as it runs
@@ -83,6 +83,8 @@ the apprentice's cuts fit is checked as each is stamped. If either failed, the g
 - Generated games are compared with a plain model (src/model.tests) after each action. That covers hours
   and the calendar, which other actions are accepted, how much dough a roll takes, and exact toughness.
 - In generated games, the printed sheet, the dough ledger and the market's takings have to add up.
+- In generated seasons, the market report is right about who leaves and who's new, and every week has at
+  least one order.
 - On generated sheets, the apprentice leaves no gap that one of his cutters would fit. In small generated
   markets, no other sharing would have more cookies enjoyed.
 - Examples cover the squares that each cutter covers, reading commands, prices, who is served first, how

@@ -117,7 +117,7 @@ pub fn Game.act(edit self, action: Action) {
     @orders == old @orders
   }
 
-  // Nobody who leaves is forgotten, and nobody else is shut out.
+  // Nobody who leaves is forgotten, and nobody else counts as lost.
   claim rules.remembers_who_left(old self, self)
 
   if @is_over() { fail Refusal.season_is_over }
@@ -225,7 +225,7 @@ fn Game.go_to_market(edit self) {
   @hours = Day.friday.hours
 
   var luck = @luck()
-  @orders = next_orders(sales.baskets, edit luck)
+  @orders = next_orders(sales.baskets, @lost, edit luck)
   @lost.append(leavers(sales.baskets))
   @last_market = sales
 }

@@ -65,21 +65,30 @@ pub fn repeat_order(basket: Basket) -> Order? {
 
 // The customers who aren't coming back.
 pub fn leavers(baskets: [Basket]) -> List<Customer> {
+  claim every customer: Customer {
+    result.has(customer) == any basket in baskets {
+      basket.order.customer == customer and repeat_order(basket) is none
+    }
+  }
+
   baskets.filter(basket => repeat_order(basket) is none).map(basket => basket.order.customer)
 }
 
-// Word of mouth brings one new customer, if anyone was delighted. It's never one who has just left.
-fn newcomer(baskets: [Basket], edit rng: Rng) -> Order? {
+// Word of mouth brings one new customer, if anyone was delighted. It's never one who has left.
+fn newcomer(baskets: [Basket], lost: [Customer], edit rng: Rng) -> Order? {
   claim if result is some(order) {
-    every basket in baskets { basket.order.customer != order.customer }
+    not lost.has(order.customer)
+      and every basket in baskets { basket.order.customer != order.customer }
   }
 
   regulars = baskets.count(basket => repeat_order(basket) is not none)
   is_recommended = baskets.any(basket => verdict(basket) is :delighted)
   if not is_recommended and regulars >= few_regulars { return none }
 
-  strangers =
-    Customer.all.filter(customer => baskets.all(basket => basket.order.customer != customer))
+  strangers = Customer.all.filter(customer => {
+    not lost.has(customer) and baskets.all(basket => basket.order.customer != customer)
+  })
+
   customer = try rng.choice(strangers)
   shapes = Shape.all.filter(shape => shape is not :swan)
   Order { customer, shape: shapes[rng.below(shapes.size)], count: rng.between(2, 4) }
@@ -99,10 +108,14 @@ pub spec fn carries_orders_over(baskets: [Basket], next_week: [Order]) -> Bool {
 }
 
 // The repeat orders, and any newcomer's.
-pub fn next_orders(baskets: [Basket], edit rng: Rng) -> List<Order> {
+pub fn next_orders(baskets: [Basket], lost: [Customer], edit rng: Rng) -> List<Order> {
   proved require has_one_each(baskets.map(basket => basket.order))
   claim has_one_each(result)
   claim carries_orders_over(baskets, result)
+  claim every order in result {
+    not lost.has(order.customer)
+      or any basket in baskets { basket.order.customer == order.customer }
+  }
 
   var orders = baskets.filter_map(repeat_order)
   prove has_one_each(orders)
@@ -112,6 +125,6 @@ pub fn next_orders(baskets: [Basket], edit rng: Rng) -> List<Order> {
     any basket in baskets { basket.order.customer == order.customer }
   }
 
-  if newcomer(baskets, edit rng) is some(order) { orders.push(order) }
+  if newcomer(baskets, lost, edit rng) is some(order) { orders.push(order) }
   orders
 }

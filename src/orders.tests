@@ -36,19 +36,27 @@ test "less than half an order halves it, and then loses it" {
 
 test "a newcomer orders two to four of anything but swans" (seed: u32) {
   var rng = random.new(seed)
-  expect newcomer([], edit rng) is some(order) and 2 <= order.count <= 4 and order.shape != :swan
+  expect newcomer([], [], edit rng) is some(order)
+    and 2 <= order.count <= 4
+    and order.shape != :swan
 }
 
 test "two regulars are too few, even if both are content" (seed: u32) {
   var rng = random.new(seed)
   content = List.filled(2, served(:star, 2, [0]))
-  expect newcomer(content + [served(:star, 1, [])], edit rng) is not none
+  expect newcomer(content + [served(:star, 1, [])], [], edit rng) is not none
 }
 
 test "delight brings a stranger, and so does an empty stall" (seed: u32) {
   var rng = random.new(seed)
   pleased = List.filled(3, served(:star, 1, [0]))
-  expect newcomer(pleased, edit rng) is some(order) and order.customer != :vicar
-  expect newcomer(List.filled(3, served(:star, 2, [0])), edit rng) is none
-  expect newcomer([served(:star, 1, [])], edit rng) is not none
+  expect newcomer(pleased, [], edit rng) is some(order) and order.customer != :vicar
+  expect newcomer(List.filled(3, served(:star, 2, [0])), [], edit rng) is none
+  expect newcomer([served(:star, 1, [])], [], edit rng) is not none
+}
+
+test "a newcomer is never a lost customer, even if that leaves nobody" (seed: u32) {
+  var rng = random.new(seed)
+  expect newcomer([], Customer.all.filter(customer => customer != :tam), edit rng)?.customer == :tam
+  expect newcomer([], Customer.all, edit rng) is none
 }
