@@ -91,6 +91,7 @@ pub fn Game.act(edit self, action: Action) {
     identical(cuts_on(@kitchen.board), cuts + [Cut(shape, turn, spot)])
   }
 
+  claim if old @week <= 6 and action is :lift(index) { succeeds == ((index else 0) < cuts.size) }
   claim if succeeds and action is :lift(index) {
     identical(cuts_on(@kitchen.board), cuts.without(index else (cuts.size - 1)))
   }
