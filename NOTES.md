@@ -4,7 +4,10 @@
 - **Is blending a way of making dough more tender?** The spec allows blending, and says that rerolling
   never softens dough. A blend is tenderer than its scraps alone, but the fresh dough pays for that:
   the toughness is shared out by weight and rounded up, so none of it is ever lost. There's one bowl,
-  so scraps from different sheets share their toughness in the same way.
+  so scraps from different sheets share their toughness in the same way. A few scraps can be hidden like
+  this: 4 at toughness 23 make a tender sheet (3) with 60 fresh squares, or reroll to 12 once 44 unhandled
+  scraps join them in the bowl. If no square may ever soften, a mixture could be as tough as its toughest
+  part, but then blending would gain nothing in tenderness.
 - **Does a night's rest soften scraps?** Real dough relaxes, but the spec says that scraps remember
   their handling. Here they keep all their toughness, and dry out a little more.
 - **Can a customer who left be won back?** The spec doesn't say. Here they can't: the market report says
