@@ -1,20 +1,13 @@
 # Notes
 
 ## Open questions
-- **Is blending a way of making dough more tender?** The spec allows blending, and says that rerolling
-  never softens dough. A blend is tenderer than its scraps alone, but the fresh dough pays for that:
-  the toughness is shared out by weight and rounded up, so none of it is ever lost. There's one bowl,
-  so scraps from different sheets share their toughness in the same way. A few scraps can be hidden like
-  this: 4 at toughness 23 make a tender sheet (3) with 60 fresh squares, or reroll to 12 once 44 unhandled
-  scraps join them in the bowl. If no square may ever soften, a mixture could be as tough as its toughest
-  part, but then blending would gain nothing in tenderness.
-- **Does a night's rest soften scraps?** Real dough relaxes, but the spec says that scraps remember
-  their handling. Here they keep all their toughness, and dry out a little more.
-- **Can a customer who left be won back?** The spec doesn't say. Here they can't: the market report says
-  that they won't be back, and by rule 5 letting them down mustn't lead to a bigger order. They could
-  instead return with the one-cookie order that they dropped, if the report said so.
-- **Does the game end, and is it saved?** The spec doesn't say. It's a season of six weeks, played in
-  one sitting, and nothing is written to disk.
+- **What if the sixth market can't be written?** The game would end there, but the answer says to type
+  `save` and a new name. So it stays open until that season is saved, or the player quits.
+- **What does `save` with the season's own name say, if its file has changed or gone?** "Saved" would be
+  untrue, so it gets the same `Couldn't save NAME. Type save and a new name…` as a move would, and the
+  season loses its name.
+- **What does `seasons` say if the folder is there, but can't be listed?** "No saved seasons." might be
+  untrue, so it says `The seasons folder can't be read.`
 
 ## Rules that must always hold
 1. No two cookies share a square of dough, and none hangs off the sheet, whether I place them or the
@@ -27,15 +20,22 @@
    ordered.
 5. Pleasing a customer never costs me their order, and letting one down never earns me a bigger one.
 6. A command that's refused costs me nothing: no dough, no money and no time.
+7. A loaded season goes on exactly as if I had never stopped: the same cuts, dough, toughness, money,
+   customers and future sheets.
+8. However the game is killed, a named season still loads with every move that was answered. Saving never
+   harms another season.
+9. No file, whatever it holds, crashes the game or gives me a season that breaks the game's rules.
+10. The game accesses only the folder `seasons`, and writes nothing until I save.
 
 ## Other rules
 - A batch is 48 squares and costs $5. A sheet takes 4 to 64 squares, and is an oval that varies by seed.
 - Fresh dough has toughness 0. A reroll adds 10 to the scraps before any blending, and a night adds 3.
   Fresh dough and baked cookies keep overnight unchanged.
+- A blend, or scraps that meet in the bowl, share their toughness by weight, rounded up.
 - Dough is melting below toughness 3, tender below 10, chewy below 20, and then tough.
 - A plain `blend` leaves room for up to one batch of fresh dough, takes the scraps that fit beside it, and
   tops the sheet up with any more fresh dough.
-- Cutters turn, but don't flip. A cut can be lifted for free until the sheet is baked.
+- Cutters turn, but don't flip. A cut can be lifted for free until the sheet is baked. `undo` means `lift`.
 - A sheet has to be baked before the next roll, the night or the market. One with no cuts becomes scraps.
 - Scraps are saved overnight unless they're trashed. All raw dough is trashed at the market.
 - The apprentice costs 25 cents a cut, with no refund for a lifted one. He cuts first for customers who
@@ -52,4 +52,15 @@
   it, rounding down, and leave at zero.
 - One newcomer arrives after a market that delighted anyone, or left fewer than three regulars. There are
   seven customers in all, and one who has left never returns, so a season has four newcomers at most.
-- The game ends after the sixth market, at `quit`, or when the input ends.
+- The game ends after the sixth market, at `quit`, or when the input ends. A season with accepted moves and
+  no name is unsaved, and takes a second `quit` on the very next line.
+- A season's name is 1 to 20 ASCII letters, digits or hyphens, taken in lower case. Extra words are refused
+  before the name is checked.
+- `save` refuses any other name that's taken, even by a finished or unreadable season. A first save that
+  fails changes nothing.
+- If a move can't be written, or the file has been changed or removed, the move stands, the file is left
+  alone and the season loses its name.
+- `load` refuses, in this order: while the season in play is unsaved, a name with no file, a file that's
+  unreadable, empty, cut short or altered, and a finished season. It never writes.
+- `seasons` lists names in byte order, and ignores other files, such as `Ann.stall`. A folder, a link or a
+  pipe with a season's name can't be read.
