@@ -1,6 +1,6 @@
 import ./customers { Customer }
 import ./dough { Dough }
-import ./session
+import ./reports
 
 const middle = Spot { column: 3, row: 3 }
 
@@ -137,6 +137,8 @@ test "the closing lines name the prize that the till has reached" {
     (20_000, "The market awards you the Golden Rolling Pin!"),
   )
 
-  var game = Game { ..Game(1), week: 6, day: :saturday, cents }
-  expect session.respond(edit game, "market").lines.any(line => line == prize)
+  before = Game { ..Game(1), week: 6, day: :saturday, cents }
+  var game = copy before
+  game.act(:market)
+  expect reports.market_day(before, game).any(line => line == prize)
 }

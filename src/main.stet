@@ -3,8 +3,7 @@
 // Plays Scraps and Sugar, a line at a time, on standard input and output.
 import cli
 import io
-import ./game { Game }
-import ./session { Reply }
+import ./session { Reply, Session }
 
 // Run a cookie stall where awkward shapes sell best.
 data Options {
@@ -19,10 +18,10 @@ fn print(reply: Reply) {
 }
 
 fn play(seed: u32) {
-  var stall = Game(seed), input = io.stdin()
-  print(session.welcome(stall))
+  var sitting = Session(seed), input = io.stdin()
+  print(sitting.welcome())
   while input.read_line() is some(line) {
-    reply = session.respond(edit stall, line.utf8_lossy())
+    reply = sitting.respond(line.utf8_lossy())
     print(reply)
     if reply.is_last { return }
   }

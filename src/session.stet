@@ -5,23 +5,30 @@ import ./game { Action, Game }
 import ./kitchen
 import ./reports
 import ./screens { money }
+import ./season { Season }
 import ./shapes { Spot }
 import ./sheet { Misfit }
 
 pub data Reply { lines: List<Text>, is_last: Bool = false }
 
-pub fn welcome(game: Game) -> Reply {
+pub type Session { season: Season }
+
+pub fn Session.new(seed: u32) -> Session { Session { season: Season(seed) } }
+
+pub fn Session.welcome(self) -> Reply {
+  game = @season.game
   then_status(game, reports.opening(game) + screens.orders(game))
 }
 
-pub fn respond(edit game: Game, line: Str) -> Reply {
+pub fn Session.respond(edit self, line: Str) -> Reply {
   // A line is one action at most, and it costs nothing unless that action is accepted.
-  claim Game.act.calls.size <= 1
-  claim identical(game, old game) or Game.act returned _
+  claim Season.act.calls.size <= 1
+  claim identical(@season, old @season) or Season.act returned _
 
   command = commands.parse(line) catch mistake { return Reply { lines: [mistake.message] } }
+  game = @season.game
   match command {
-    :act(action) => act(edit game, action)
+    :act(action) => @act(action)
     :look => then_status(game, screens.board(game) + screens.dough_ledger(game))
     :orders => then_status(game, screens.orders(game))
     :cutters => then_status(game, screens.cutters(game))
@@ -34,9 +41,9 @@ fn then_status(game: Game, lines: [Text]) -> Reply {
   Reply { lines: lines + [screens.status(game)] }
 }
 
-fn act(edit stall: Game, action: Action) -> Reply {
-  before = copy stall
-  stall.act(action) catch e {
+fn Session.act(edit self, action: Action) -> Reply {
+  before = copy @season.game
+  @season.act(action) catch e {
     message = match e {
       game.Refusal(refusal) => explain_refusal(refusal)
       kitchen.Refusal(refusal) => copy refusal.message
@@ -46,6 +53,7 @@ fn act(edit stall: Game, action: Action) -> Reply {
     return Reply { lines: [message] }
   }
 
+  stall = @season.game
   lines = describe(action, before, stall)
   if stall.is_over() { Reply { lines, is_last: true } } else { then_status(stall, lines) }
 }

@@ -72,16 +72,20 @@ fn check_takings(report: [Text], cents_before: Int, cents_after: Int) {
 }
 
 test "whatever is played, the sheet, the ledger and the takings add up" (seed: u32, moves: Moves) {
-  var stall = Game(seed), batches = 0
+  var sitting = Session(seed), batches = 0
   script = moves.map(typed).join("\n")
   for line in script.lines() {
-    cents_before = stall.cents
-    reply = respond(edit stall, line)
-    if reply.lines[0] == "MARKET DAY" { check_takings(reply.lines, cents_before, stall.cents) }
+    cents_before = sitting.season.game.cents
+    reply = sitting.respond(line)
+    if reply.lines[0] == "MARKET DAY" {
+      check_takings(reply.lines, cents_before, sitting.season.game.cents)
+    }
+
     if reply.lines[0].starts_with("You mix") { batches += 1 }
-    check_drawing(stall)
-    check_ledger(stall, batches)
-    expect Set.of(stall.orders.map(order => order.customer)).size == stall.orders.size
+    check_drawing(sitting.season.game)
+    check_ledger(sitting.season.game, batches)
+    expect Set.of(sitting.season.game.orders.map(order => order.customer)).size
+      == sitting.season.game.orders.size
   }
 }
 
@@ -104,42 +108,42 @@ test "all season, what's said about who leaves and who's new is true" (
   seed: u32,
   weeks: [Week; 6],
 ) {
-  var stall = Game(seed), met = List<Customer>(), gone = List<Customer>()
+  var sitting = Session(seed), met = List<Customer>(), gone = List<Customer>()
   for week in weeks {
-    regulars = stall.orders.map(order => order.customer)
+    regulars = sitting.season.game.orders.map(order => order.customer)
     expect not regulars.is_empty()
     expect not regulars.any(customer => gone.has(customer))
     met.extend(regulars)
 
-    for line in week.text.lines() + ["sleep"] { _ = respond(edit stall, line) }
-    report = respond(edit stall, "market").lines
+    for line in week.text.lines() + ["sleep"] { _ = sitting.respond(line) }
+    report = sitting.respond("market").lines
     expect report[0] == "MARKET DAY"
-    if stall.is_over() { break }
+    if sitting.season.game.is_over() { break }
 
     gone.append(named_in(report, "won't be back"))
     newcomers = named_in(report, "a new regular")
     expect not newcomers.any(customer => met.has(customer))
-    expect Set.of(stall.orders.map(order => order.customer))
+    expect Set.of(sitting.season.game.orders.map(order => order.customer))
       == Set.of(regulars.filter(customer => not gone.has(customer)) + newcomers)
   }
 }
 
 test "looking around changes nothing" {
-  var stall = after_typing(["mix", "roll", "fill"])
-  before = copy stall
-  reply = respond(edit stall, each("", "look", "orders", "cutters", "help"))
+  var sitting = after_typing(["mix", "roll", "fill"])
+  before = copy sitting
+  reply = sitting.respond(each("", "look", "orders", "cutters", "help"))
   expect not reply.lines.is_empty() and not reply.is_last
-  expect stall == before
+  expect sitting == before
 }
 
-fn after_typing(lines: [Str]) -> Game {
-  var stall = Game(1)
-  for line in lines { _ = respond(edit stall, line) }
-  stall
+fn after_typing(lines: [Str]) -> Session {
+  var sitting = Session(1)
+  for line in lines { _ = sitting.respond(line) }
+  sitting
 }
 
-fn shapes_cut(stall: Game) -> List<Shape> {
-  stall.kitchen.cookies_so_far().map(cookie => cookie.shape)
+fn shapes_cut(sitting: Session) -> List<Shape> {
+  sitting.season.game.kitchen.cookies_so_far().map(cookie => cookie.shape)
 }
 
 test "a cut is lifted by its letter, or else it's the latest" {
@@ -151,8 +155,8 @@ test "a cut is lifted by its letter, or else it's the latest" {
 }
 
 test "the sheet in the README is the one that's printed" {
-  var stall = after_typing(["buy star", "buy rabbit", "mix", "roll", "star d2"])
-  expect respond(edit stall, "apprentice").lines.join("\n") == """
+  var sitting = after_typing(["buy star", "buy rabbit", "mix", "roll", "star d2"])
+  expect sitting.respond("apprentice").lines.join("\n") == """
     Your apprentice squeezes in 1 square, 1 star, 2 rabbits, for $1.00.
          a b c d e f g h                This sheet is melting (toughness 0).
       1      . . . .                    16 of 48 squares are uncut.
@@ -168,10 +172,10 @@ test "the sheet in the README is the one that's printed" {
 
 test "Friday's rerolls are still chewy at Saturday's market" {
   friday: List<Str> = ["buy star", "mix", "roll", "bake", "reroll", "fill star", "bake", "sleep"]
-  var stall = after_typing(friday + ["mix", "roll", "fill square", "bake"])
+  var sitting = after_typing(friday + ["mix", "roll", "fill square", "bake"])
 
   // Of six chewy stars, the vicar buys four at half of $2.04, and passers-by two at 68 cents.
-  expect respond(edit stall, "market").lines.join("\n") == """
+  expect sitting.respond("market").lines.join("\n") == """
     MARKET DAY
       Madame Odile     0 of 2 rabbits   $0.00  let down, and cuts back to 1
           "And what am I to put on the other plates?"
@@ -207,8 +211,8 @@ test "a refusal says why, and costs nothing" {
     ("market", "The market is tomorrow. Type sleep first."),
   )
 
-  var stall = after_typing(["mix", "roll", "fill"])
-  before = copy stall
-  expect respond(edit stall, line).lines.join("\n") == reason
-  expect stall == before
+  var sitting = after_typing(["mix", "roll", "fill"])
+  before = copy sitting
+  expect sitting.respond(line).lines.join("\n") == reason
+  expect sitting == before
 }
