@@ -1,4 +1,5 @@
-// Reads a line that the player typed.
+// Reads a line that the player typed, and spells an action as such a line.
+import ./drawing
 import ./game { Action }
 import ./shapes { Shape, Spot, Turn }
 
@@ -108,3 +109,28 @@ fn parse_cut(word: Str) -> Size {
   if word.size != 1 or word[0] is not 'a'..='z' { fail Mistake.cut }
   word[0] - 'a'
 }
+
+// The line that `parse` reads as this action. Every action that it can give has one.
+pub fn spell(action: Action) -> Text {
+  match action {
+    :buy(shape) => "buy {shape.name}"
+    :mix => "mix"
+    :roll(fresh) => "roll{spell_amount(fresh)}"
+    :reroll(scraps) => "reroll{spell_amount(scraps)}"
+    :blend(scraps, fresh) => "blend{spell_amount(scraps)}{spell_amount(fresh)}"
+    :stamp(shape, spot, turn) => {
+      square = drawing.spot_name(spot) else panic("a square that was typed has a name")
+      "stamp {shape.name} {square} {turn.name}"
+    }
+    :apprentice(none) => "apprentice"
+    :apprentice(some(shape)) => "apprentice {shape.name}"
+    :lift(none) => "lift"
+    :lift(some(index)) => "lift {drawing.cut_name(index).lower_ascii()}"
+    :bake => "bake"
+    :trash => "trash"
+    :sleep => "sleep"
+    :market => "market"
+  }
+}
+
+fn spell_amount(amount: Size?) -> Text { amount.map(squares => " {squares}") else "" }

@@ -34,3 +34,30 @@ test "no words can crash the parser" (first: Text, second: Text) {
   verb = each("", "buy", "roll", "blend", "lift", "stamp", "star", "star a1")
   _ = parse("{verb} {first} {second}") catch _ { return }
 }
+
+fn check_spelling(line: Str) {
+  :act(action) = parse(line) else panic("the line is a move")
+  expect parse(spell(action)) == :act(action)
+}
+
+test "every move that can be typed is spelled so that it reads back" {
+  letters = "abcdefghijklmnopqrstuvwxyz"
+  for verb in "mix roll reroll blend fill undo bake trash sleep market".words() {
+    check_spelling(verb)
+  }
+
+  for first in 1..=64 {
+    for verb in "roll reroll blend".words() { check_spelling("{verb} {first}") }
+    for second in 1..=64 { check_spelling("blend {first} {second}") }
+  }
+
+  for letter in letters.chars { check_spelling("lift {letter}") }
+  for shape in Shape.all {
+    for verb in "buy fill".words() { check_spelling("{verb} {shape.name}") }
+    for letter in letters.chars {
+      for row in 1..=99 {
+        for turn in Turn.all { check_spelling("{shape.name} {letter}{row} {turn.name}") }
+      }
+    }
+  }
+}
