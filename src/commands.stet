@@ -3,7 +3,12 @@ import ./drawing
 import ./game { Action }
 import ./shapes { Shape, Spot, Turn }
 
-pub type Command = act(Action) | look | orders | cutters | help | quit
+pub type Command = act(Action) | look | orders | cutters | save(Name) | help | quit
+
+// What a saved season is called.
+pub type Name = Text where 1 <= it.size <= 20 and it.bytes.all(is_name_byte)
+
+fn is_name_byte(byte: u8) -> Bool { byte is 'a'..='z' | '0'..='9' | '-' }
 
 pub table Mistake | message: Str {
   unknown_command | "I don't know that command. Type help for the list."
@@ -14,6 +19,7 @@ pub table Mistake | message: Str {
   turn            | "A cutter can point up, right, down or left."
   amount          | "An amount of dough is a number of squares, from 1 to 64."
   cut             | "Name a cut by its letter, as in: lift B"
+  name            | "A name is 1 to 20 letters, digits or hyphens, as in: save ann"
 }
 
 pub fn parse(line: Str) -> Command {
@@ -48,6 +54,7 @@ pub fn parse(line: Str) -> Command {
       :act(:lift(if rest.first() is some(letter) { parse_cut(letter) } else { none }))
     }
     "stamp" => parse_stamp(rest)
+    "save" => :save(parse_name(rest))
     else => {
       if shape_named(verb) is not none { return parse_stamp(words) }
       command = one_word_command(verb) else fail Mistake.unknown_command
@@ -79,6 +86,12 @@ fn parse_stamp(words: [Str]) -> Command {
   [shape, spot, ..] = words else fail Mistake.stamp_usage
   check_at_most(3, words)
   :act(:stamp(parse_shape(shape), parse_spot(spot), parse_turn(words.get(2) else "up")))
+}
+
+fn parse_name(words: [Str]) -> Name {
+  check_at_most(1, words)
+  word = words.first() else fail Mistake.name
+  Name.of(word) else fail Mistake.name
 }
 
 fn shape_named(word: Str) -> Shape? { Shape.from_name(word.trim_suffix("s")) }

@@ -12,6 +12,8 @@ expect parse("undo") == :act(:lift(none))
 expect parse("apprentice") == :act(:apprentice(none))
 expect parse("fill stars") == :act(:apprentice(:star))
 expect parse("") == :look
+expect parse("save Plan-2") == :save("plan-2")
+expect parse("save abcdefghijklmnopqrst") == :save("abcdefghijklmnopqrst")
 
 expect parse("dance") fails :unknown_command
 expect parse("mix 2") fails :extra_words
@@ -26,12 +28,18 @@ test "a square has a letter and a row" {
   expect parse("star {spot}") fails :spot
 }
 
+test "a name is 1 to 20 ASCII letters, digits or hyphens" {
+  name = each("", "abcdefghijklmnopqrstu", "../ann", "a/b", ".", "ann.stall", "a_b", "zoé", "a\0")
+  expect parse("save {name}") fails :name
+  expect parse("save {name} ann bob") fails :extra_words
+}
+
 test "an amount fits on a sheet" {
   expect parse("blend {each("0", "-4", "65", "lots", "99999999999999999999")}") fails :amount
 }
 
 test "no words can crash the parser" (first: Text, second: Text) {
-  verb = each("", "buy", "roll", "blend", "lift", "stamp", "star", "star a1")
+  verb = each("", "buy", "roll", "blend", "lift", "stamp", "star", "star a1", "save")
   _ = parse("{verb} {first} {second}") catch _ { return }
 }
 

@@ -26,6 +26,7 @@ pub fn tally(shapes: [Shape]) -> Text {
 }
 
 pub fn status(game: Game) -> Text {
+  if game.is_over() { return "[finished with {money(game.cents)}]" }
   bowl = game.kitchen.bowl
   scraps = if bowl.squares == 0 { "0" } else { "{bowl.squares} at toughness {bowl.toughness}" }
   "[week {game.week}, {game.day.title}, {game.hours}h left | {money(game.cents)} | fresh {game.kitchen.fresh}"
@@ -55,6 +56,7 @@ fn wanted(count: Int, basket: Basket) -> Text {
 }
 
 pub fn orders(game: Game) -> List<Text> {
+  if game.is_over() { return ["The season is over."] }
   forecast = game.forecast()
   var lines: List<Text> = ["Orders for week {game.week} of {season_weeks}:"]
   for basket in forecast.baskets {
@@ -115,6 +117,7 @@ pub fn help() -> List<Text> {
     orders              show this week's orders
     cutters             show the cutters and their prices
     buy star            buy a cutter
+    save ann            name this season, and keep every move from now on
     look, help, quit
 
     Cookies are melting below toughness {Texture.tender.from}, tender below {Texture.chewy.from}, chewy below {Texture.tough.from}, then tough.

@@ -1,5 +1,5 @@
 // Answers each line that the player types.
-import ./commands
+import ./commands { Name }
 import ./drawing
 import ./game { Action, Game }
 import ./kitchen
@@ -8,10 +8,12 @@ import ./screens { money }
 import ./season { Season }
 import ./shapes { Spot }
 import ./sheet { Misfit }
+import ./shelf { Slot }
 
 pub data Reply { lines: List<Text>, is_last: Bool = false }
 
-pub type Session { season: Season }
+// `slot` is where each move is written, while the season has a name.
+pub type Session { season: Season, slot: Slot? = none }
 
 pub fn Session.new(seed: u32) -> Session { Session { season: Season(seed) } }
 
@@ -32,6 +34,7 @@ pub fn Session.respond(edit self, line: Str) -> Reply {
     :look => then_status(game, screens.board(game) + screens.dough_ledger(game))
     :orders => then_status(game, screens.orders(game))
     :cutters => then_status(game, screens.cutters(game))
+    :save(name) => @save(name)
     :help => Reply { lines: screens.help() }
     :quit => Reply { lines: ["You hang up your apron with {money(game.cents)}."], is_last: true }
   }
@@ -55,7 +58,40 @@ fn Session.act(edit self, action: Action) -> Reply {
 
   stall = @season.game
   lines = describe(action, before, stall)
+  if edit @slot is some(slot) {
+    slot.write(@season) catch _ {
+      // The game stays open even after its last market, so that the player can save it.
+      report = if stall.is_over() { lines } else { lines + [screens.status(stall)] }
+      return Reply { lines: report + [@lose_name(slot.name)] }
+    }
+  }
+
   if stall.is_over() { Reply { lines, is_last: true } } else { then_status(stall, lines) }
+}
+
+fn Session.save(edit self, name: Name) -> Reply {
+  if @slot is some(slot) and slot.name == name {
+    if not slot.is_unchanged() { return Reply { lines: [@lose_name(name)] } }
+  } else {
+    @slot = shelf.create(name, @season) catch failure {
+      message = match failure {
+        :name_taken => "There's already a season called {name}."
+        :not_written => "Couldn't save {name}."
+      }
+
+      return Reply { lines: [message] }
+    }
+  }
+
+  stall = @season.game
+  saved = "Saved as {name} (seed {stall.seed}). Every move is kept from now on."
+  Reply { ..then_status(stall, [saved]), is_last: stall.is_over() }
+}
+
+// Returns the warning for the player.
+fn Session.lose_name(edit self, name: Name) -> Text {
+  @slot = none
+  "Couldn't save {name}. Type save and a new name to keep this season."
 }
 
 fn describe(action: Action, before: Game, after: Game) -> List<Text> {

@@ -1,6 +1,9 @@
 // Plays generated games, and checks the rules against what's printed for the player.
+import system { FakeDisk }
 import ./customers { Customer }
 import ./shapes { Shape, Turn }
+
+with Fs, Disk, FileInfo, FileControl = FakeDisk.new()
 
 type Place = Int where 1 <= it <= 9
 type Amount = Int where 0 <= it <= 66

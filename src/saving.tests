@@ -1,0 +1,123 @@
+// What the player is told about saved seasons, and what happens to their files.
+import system { FakeDisk }
+import ./session { Session }
+
+with Fs, Disk, FileInfo, FileControl = FakeDisk.new()
+
+const lost_ann = "Couldn't save ann. Type save and a new name to keep this season."
+
+// Types each line, and returns the answer to the last.
+fn say(edit sitting: Session, lines: Str) -> Text {
+  var answer = ""
+  for line in lines.split('\n') { answer = sitting.respond(line).lines.join("\n") }
+  answer
+}
+
+fn after_typing(lines: Str) -> Session {
+  var sitting = Session(1)
+  _ = say(edit sitting, lines)
+  sitting
+}
+
+fn file(name: Str) -> Text? { Fs.files.get("seasons/{name}.stall")?.utf8_lossy() }
+
+fn has_move(name: Str, move: Str) -> Bool { (file(name) else "").contains("\n{move}\n") }
+
+test "nothing is written until the player saves" {
+  _ = after_typing("mix\nroll\nfill\nbake\nsave\nsave ../ann\nsleep\nmarket")
+  expect Fs.changes_tried == 0
+}
+
+test "a season is saved mid-sheet, and then at each move that's accepted" {
+  var sitting = after_typing("mix\nroll")
+  saved = """
+    Saved as ann (seed 1). Every move is kept from now on.
+    [week 1, Friday, 2h left | $15.00 | fresh 0 | scraps 0]
+    """
+
+  expect say(edit sitting, "save Ann") == saved
+  expect has_move("ann", "roll")
+
+  changes = Fs.changes_tried
+  expect say(edit sitting, "look\nmarket\ndance\nsave ANN") == saved
+  expect Fs.changes_tried == changes
+
+  _ = say(edit sitting, "bake")
+  expect has_move("ann", "bake")
+  expect Fs.files.keys() == ["seasons/ann.stall"]
+}
+
+test "a new name leaves the earlier file as it stands" {
+  var sitting = after_typing("save ann\nmix")
+  ann = file("ann")
+  expect say(edit sitting, "save bob\nroll\nsave ann") == "There's already a season called ann."
+  _ = say(edit sitting, "bake")
+  expect file("ann") == ann
+  expect has_move("bob", "bake")
+}
+
+test "a name that's taken is refused, even if its file is unreadable or the disk is full" {
+  Fs.files["seasons/bad.stall"] = copy "hello\n".bytes
+  Fs.free_bytes = each(0, 1_000_000)
+  var sitting = Session(1)
+  expect say(edit sitting, "save bad") == "There's already a season called bad."
+  expect file("bad") == "hello\n"
+}
+
+test "a save that can't be written changes nothing" {
+  var sitting = after_typing("save ann")
+  Fs.free_bytes = 0
+  expect say(edit sitting, "save bob") == "Couldn't save bob."
+  Fs.free_bytes = 1_000_000
+  _ = say(edit sitting, "mix")
+  expect has_move("ann", "mix")
+  expect Fs.files.keys() == ["seasons/ann.stall"]
+}
+
+test "a move that can't be written stands, and the season loses its name" {
+  var sitting = after_typing("save ann")
+  ann = file("ann")
+  Fs.free_bytes = 0
+  expect say(edit sitting, "mix") == """
+    You mix 48 squares of fresh dough.
+    [week 1, Friday, 3h left | $15.00 | fresh 48 | scraps 0]
+    {lost_ann}
+    """
+
+  Fs.free_bytes = 1_000_000
+  expect not say(edit sitting, "roll").contains("Couldn't")
+  expect say(edit sitting, "save ann") == "There's already a season called ann."
+  expect file("ann") == ann
+  _ = say(edit sitting, "save bob")
+  expect has_move("bob", "mix\nroll")
+}
+
+test "a file that's been changed or removed is left alone" {
+  var sitting = after_typing("save ann")
+  saved = file("ann") else panic("it was saved")
+  changed: Text? = each(none, "", saved.replace("seed 1", "seed 2"), saved.repeat(9))
+  if changed is some(text) {
+    Fs.files["seasons/ann.stall"] = copy text.bytes
+  } else {
+    Fs.files.swap_remove("seasons/ann.stall")
+  }
+
+  expect say(edit sitting, each("mix", "save ann")).ends_with(lost_ann)
+  expect not say(edit sitting, "sleep").contains("Couldn't")
+  expect file("ann") == changed
+}
+
+test "if the last market can't be written, the player can still save it" {
+  var sitting = after_typing("save ann\n" + "sleep\nmarket\n".repeat(5) + "sleep")
+  Fs.free_bytes = 0
+  market = sitting.respond("market")
+  expect market.lines.last_items(2) == ["To play this season again, use --seed 1.", lost_ann]
+  expect not market.is_last
+  expect say(edit sitting, "mix") == "The season is over."
+  expect say(edit sitting, "orders") == "The season is over.\n[finished with $20.00]"
+  expect not sitting.respond("save bob").is_last
+
+  Fs.free_bytes = 1_000_000
+  expect sitting.respond("save bob").is_last
+  expect file("bob")?.count("market") == 6
+}

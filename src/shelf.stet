@@ -1,0 +1,48 @@
+// The folder of saved seasons. No other module opens a file.
+import io
+import ./commands { Name }
+import ./season { Season }
+import ./season_file
+
+const folder: Path = "seasons"
+const extension = ".stall"
+
+// A season's file, and what this game last saw in it.
+pub type Slot { pub readonly name: Name, contents: Text }
+
+pub type SaveFailure = name_taken | not_written
+
+fn path_of(name: Name) -> Path { "{folder}/{name}{extension}" }
+
+// Never replaces a file, even one that another game makes at the same moment.
+pub fn create(name: Name, season: Season) -> Slot {
+  contents = season_file.encode(season)
+  is_created = save_if_free(name, contents) catch _ { fail SaveFailure.not_written }
+  if not is_created { fail SaveFailure.name_taken }
+  Slot { name, contents }
+}
+
+fn save_if_free(name: Name, contents: Str) -> Bool {
+  // Looking first gives the same answer for a taken name when nothing can be written.
+  if io.exists(path_of(name)) { return false }
+  io.make_folders(folder)
+  io.save_new(path_of(name), contents) catch io.Error { reason: :exists, .. } { return false }
+  true
+}
+
+// Replaces the file in one step, unless it has changed. Games take turns, so if two have loaded the
+// same season, only the first to move keeps it.
+pub fn Slot.write(edit self, season: Season) {
+  contents = season_file.encode(season)
+  io.update(path_of(@name), max_bytes: contents.size, found => {
+    if found != @contents.bytes { fail io.error(path_of(@name), :changed) }
+    copy contents.bytes
+  })
+
+  @contents = contents
+}
+
+pub fn Slot.is_unchanged(self) -> Bool {
+  found = io.read(path_of(@name), max_bytes: @contents.size) catch _ { return false }
+  found == @contents.bytes
+}
