@@ -3,7 +3,7 @@ import ./drawing
 import ./game { Action }
 import ./shapes { Shape, Spot, Turn }
 
-pub type Command = act(Action) | look | orders | cutters | save(Name) | help | quit
+pub type Command = act(Action) | look | orders | cutters | save(Name) | load(Name) | help | quit
 
 // What a saved season is called.
 pub type Name = Text where 1 <= it.size <= 20 and it.bytes.all(is_name_byte)
@@ -55,6 +55,7 @@ pub fn parse(line: Str) -> Command {
     }
     "stamp" => parse_stamp(rest)
     "save" => :save(parse_name(rest))
+    "load" => :load(parse_name(rest))
     else => {
       if shape_named(verb) is not none { return parse_stamp(words) }
       command = one_word_command(verb) else fail Mistake.unknown_command

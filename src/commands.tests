@@ -13,6 +13,7 @@ expect parse("apprentice") == :act(:apprentice(none))
 expect parse("fill stars") == :act(:apprentice(:star))
 expect parse("") == :look
 expect parse("save Plan-2") == :save("plan-2")
+expect parse("LOAD 7") == :load("7")
 expect parse("save abcdefghijklmnopqrst") == :save("abcdefghijklmnopqrst")
 
 expect parse("dance") fails :unknown_command
@@ -30,8 +31,9 @@ test "a square has a letter and a row" {
 
 test "a name is 1 to 20 ASCII letters, digits or hyphens" {
   name = each("", "abcdefghijklmnopqrstu", "../ann", "a/b", ".", "ann.stall", "a_b", "zoé", "a\0")
-  expect parse("save {name}") fails :name
-  expect parse("save {name} ann bob") fails :extra_words
+  verb = each("save", "load")
+  expect parse("{verb} {name}") fails :name
+  expect parse("{verb} {name} ann bob") fails :extra_words
 }
 
 test "an amount fits on a sheet" {

@@ -1,4 +1,6 @@
 // What the player is told about saved seasons, and what happens to their files.
+import file_details
+import io
 import system { FakeDisk }
 import ./session { Session }
 
@@ -120,4 +122,57 @@ test "if the last market can't be written, the player can still save it" {
   Fs.free_bytes = 1_000_000
   expect sitting.respond("save bob").is_last
   expect file("bob")?.count("market") == 6
+}
+
+test "a loaded season replaces the one in play, and goes on being saved" {
+  _ = after_typing("mix\nsave ann")
+  var sitting = Session(2)
+  _ = say(edit sitting, each("roll", "mix\nsave bob"))
+  bob = file("bob")
+  expect say(edit sitting, "load ANN") == """
+    Welcome back to ann (seed 1).
+    The board is empty.
+    Of 48 squares mixed: 0 in cookies, 0 in the bowl, 0 in the trash, 48 still to use.
+    Orders for week 1 of 6:
+      Madame Odile     2 rabbits, melting           $3.92 each  needs a cutter
+      Reverend Pike    4 stars, tender or better    $2.04 each  needs a cutter
+      The school       4 squares, chewy or better   $0.60 each  0 ready
+    [week 1, Friday, 3h left | $15.00 | fresh 48 | scraps 0]
+    """
+
+  _ = say(edit sitting, "sleep")
+  expect has_move("ann", "mix\nsleep")
+  expect file("bob") == bob
+}
+
+test "a load that's refused says why, and changes nothing" {
+  _ = after_typing("save idle" + "\nsleep\nmarket".repeat(6))
+  Fs.files["seasons/empty.stall"] = []
+  Fs.files["seasons/bad.stall"] = copy "hello\n".bytes
+  io.make_folders("seasons/folder.stall")
+  file_details.make_symlink("idle.stall", "seasons/link.stall")
+  (name, reason) = each(
+    ("ghost", "There's no season called ghost."),
+    ("empty", "The season called empty can't be read."),
+    ("bad", "The season called bad can't be read."),
+    ("folder", "The season called folder can't be read."),
+    ("link", "The season called link can't be read."),
+    ("idle", "That season finished with $20.00."),
+  )
+
+  var named = after_typing("mix\nsave ann"), unsaved = after_typing("mix")
+  before = (copy named, copy unsaved, Fs.changes_tried)
+  expect say(edit named, "load {name}") == reason
+  expect say(edit unsaved, "load {name}") == "This season isn't saved. Type save NAME first."
+  expect (named, unsaved, Fs.changes_tried) == before
+}
+
+test "of two games with the same season, only the first to move keeps it" {
+  var first = after_typing("save ann"), second = after_typing("load ann")
+  expect not say(edit second, "mix").contains("Couldn't")
+  ann = file("ann")
+  expect say(edit first, each("mix", "sleep")).ends_with(lost_ann)
+  expect file("ann") == ann
+  expect say(edit first, "load ann") == "This season isn't saved. Type save NAME first."
+  expect not say(edit second, "roll").contains("Couldn't")
 }

@@ -44,6 +44,8 @@ pub fn board(game: Game) -> List<Text> {
   drawing.beside(drawing.sheet_lines(sheet), notes, notes_column)
 }
 
+pub fn look(game: Game) -> List<Text> { board(game) + dough_ledger(game) }
+
 fn wanted(count: Int, basket: Basket) -> Text {
   taste = match basket.order.customer.taste {
     :melting => "melting"
@@ -118,6 +120,7 @@ pub fn help() -> List<Text> {
     cutters             show the cutters and their prices
     buy star            buy a cutter
     save ann            name this season, and keep every move from now on
+    load ann            come back to a saved season
     look, help, quit
 
     Cookies are melting below toughness {Texture.tender.from}, tender below {Texture.chewy.from}, chewy below {Texture.tough.from}, then tough.

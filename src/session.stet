@@ -23,18 +23,20 @@ pub fn Session.welcome(self) -> Reply {
 }
 
 pub fn Session.respond(edit self, line: Str) -> Reply {
-  // A line is one action at most, and it costs nothing unless that action is accepted.
-  claim Season.act.calls.size <= 1
-  claim identical(@season, old @season) or Season.act returned _
+  // A line is one action at most, and it costs nothing unless that action is accepted. Only `load`
+  // can do otherwise, and it has a claim of its own.
+  claim Session.act.calls.size + Session.load.calls.size <= 1
+  claim identical(@season, old @season) or Session.act called or Session.load called
 
   command = commands.parse(line) catch mistake { return Reply { lines: [mistake.message] } }
   game = @season.game
   match command {
     :act(action) => @act(action)
-    :look => then_status(game, screens.board(game) + screens.dough_ledger(game))
+    :look => then_status(game, screens.look(game))
     :orders => then_status(game, screens.orders(game))
     :cutters => then_status(game, screens.cutters(game))
     :save(name) => @save(name)
+    :load(name) => @load(name)
     :help => Reply { lines: screens.help() }
     :quit => Reply { lines: ["You hang up your apron with {money(game.cents)}."], is_last: true }
   }
@@ -45,6 +47,9 @@ fn then_status(game: Game, lines: [Text]) -> Reply {
 }
 
 fn Session.act(edit self, action: Action) -> Reply {
+  claim Season.act.calls.size <= 1
+  claim identical(@season, old @season) or Season.act returned _
+
   before = copy @season.game
   @season.act(action) catch e {
     message = match e {
@@ -87,6 +92,35 @@ fn Session.save(edit self, name: Name) -> Reply {
   saved = "Saved as {name} (seed {stall.seed}). Every move is kept from now on."
   Reply { ..then_status(stall, [saved]), is_last: stall.is_over() }
 }
+
+fn Session.load(edit self, name: Name) -> Reply {
+  claim identical(self, old self)
+    or (not (old self).is_unsaved() and shelf.load returned _ and not @season.game.is_over())
+
+  if @is_unsaved() {
+    return Reply { lines: ["This season isn't saved. Type save NAME first."] }
+  }
+
+  (season, slot) = shelf.load(name) catch failure {
+    message = match failure {
+      :no_such_season => "There's no season called {name}."
+      :unreadable => "The season called {name} can't be read."
+    }
+
+    return Reply { lines: [message] }
+  }
+
+  if season.game.is_over() {
+    return Reply { lines: ["That season finished with {money(season.game.cents)}."] }
+  }
+
+  (@season, @slot) = (season, slot)
+  stall = @season.game
+  greeting = "Welcome back to {name} (seed {stall.seed})."
+  then_status(stall, [greeting] + screens.look(stall) + screens.orders(stall))
+}
+
+fn Session.is_unsaved(self) -> Bool { @slot is none and not @season.moves.is_empty() }
 
 // Returns the warning for the player.
 fn Session.lose_name(edit self, name: Name) -> Text {

@@ -92,6 +92,24 @@ test "whatever is played, the sheet, the ledger and the takings add up" (seed: u
   }
 }
 
+test "a season that's put away after every line goes on as if it never was" (
+  seed: u32,
+  moves: Moves,
+) {
+  var unbroken = Session(seed), resumed = Session(seed)
+  _ = resumed.respond("save ann")
+  script = moves.map(typed).join("\n")
+  for line in script.lines() {
+    resumed = Session(seed +% 1)
+    _ = resumed.respond("load ann")
+    expect resumed.season == unbroken.season
+
+    reply = unbroken.respond(line)
+    expect resumed.respond(line) == reply
+    if reply.is_last { break }
+  }
+}
+
 // How a week's baking goes. Each pleases some customers and lets others down.
 table Week | text: Str {
   idle     | ""

@@ -11,6 +11,7 @@ const extension = ".stall"
 pub type Slot { pub readonly name: Name, contents: Text }
 
 pub type SaveFailure = name_taken | not_written
+pub type LoadFailure = no_such_season | unreadable
 
 fn path_of(name: Name) -> Path { "{folder}/{name}{extension}" }
 
@@ -28,6 +29,22 @@ fn save_if_free(name: Name, contents: Str) -> Bool {
   io.make_folders(folder)
   io.save_new(path_of(name), contents) catch io.Error { reason: :exists, .. } { return false }
   true
+}
+
+pub fn load(name: Name) -> (Season, Slot) {
+  found = read_season(path_of(name)) catch _ { fail LoadFailure.unreadable }
+  season = found else fail LoadFailure.no_such_season
+  contents = season_file.encode(season)
+  (season, Slot { name, contents })
+}
+
+// Returns none if nothing has that name.
+fn read_season(path: Path) -> Season? {
+  if not io.exists(path) { return none }
+
+  // A pipe would make the game wait, and a link could lead to another season's file.
+  if io.stat_no_follow(path)?.kind != :file { fail io.error(path, :not_file) }
+  season_file.decode(io.open(path))
 }
 
 // Replaces the file in one step, unless it has changed. Games take turns, so if two have loaded the
