@@ -3,7 +3,16 @@ import ./drawing
 import ./game { Action }
 import ./shapes { Shape, Spot, Turn }
 
-pub type Command = act(Action) | look | orders | cutters | save(Name) | load(Name) | help | quit
+pub type Command =
+  | act(Action)
+  | look
+  | orders
+  | cutters
+  | save(Name)
+  | load(Name)
+  | seasons
+  | help
+  | quit
 
 // What a saved season is called.
 pub type Name = Text where 1 <= it.size <= 20 and it.bytes.all(is_name_byte)
@@ -74,6 +83,7 @@ table one_word_command(word: Str) -> Command? {
   "orders"            => :orders
   "look"              => :look
   "cutters" or "shop" => :cutters
+  "seasons"           => :seasons
   "help" or "?"       => :help
   "quit" or "exit"    => :quit
   else                => none

@@ -18,6 +18,7 @@ expect parse("save abcdefghijklmnopqrst") == :save("abcdefghijklmnopqrst")
 
 expect parse("dance") fails :unknown_command
 expect parse("mix 2") fails :extra_words
+expect parse("seasons ann") fails :extra_words
 expect parse("star") fails :stamp_usage
 expect parse("buy") fails :shape
 expect parse("stamp blob d2") fails :shape

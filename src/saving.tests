@@ -26,7 +26,7 @@ fn file(name: Str) -> Text? { Fs.files.get("seasons/{name}.stall")?.utf8_lossy()
 fn has_move(name: Str, move: Str) -> Bool { (file(name) else "").contains("\n{move}\n") }
 
 test "nothing is written until the player saves" {
-  _ = after_typing("mix\nroll\nfill\nbake\nsave\nsave ../ann\nsleep\nmarket")
+  _ = after_typing("load ann\nmix\nroll\nfill\nbake\nsave\nsave ../ann\nseasons\nsleep\nmarket")
   expect Fs.changes_tried == 0
 }
 
@@ -175,4 +175,34 @@ test "of two games with the same season, only the first to move keeps it" {
   expect file("ann") == ann
   expect say(edit first, "load ann") == "This season isn't saved. Type save NAME first."
   expect not say(edit second, "roll").contains("Couldn't")
+}
+
+test "seasons are listed in byte order of name, and other files aren't" {
+  _ = after_typing("save idle" + "\nsleep\nmarket".repeat(6))
+  _ = after_typing("save a-b\nbuy swan\nmix\nmix\nsave a\nsleep")
+  for name in "7.stall Ann.stall a.STALL a_b.stall .stall a.stall.bak notes.txt".words() {
+    Fs.files["seasons/{name}"] = []
+  }
+
+  var sitting = Session(1)
+  expect say(edit sitting, "seasons") == """
+    7: can't be read
+    a: week 1, Saturday, -$5.00
+    a-b: week 1, Friday, -$5.00
+    idle: finished with $20.00
+    [week 1, Friday, 4h left | $20.00 | fresh 0 | scraps 0]
+    """
+}
+
+test "there are no saved seasons without a folder that has one" {
+  Fs.files[each("notes.txt", "seasons", "seasons/notes.txt")] = []
+  var sitting = Session(1)
+  expect say(edit sitting, "seasons").starts_with("No saved seasons.\n[week 1")
+}
+
+test "a folder that can't be read isn't taken for an empty one" {
+  var sitting = after_typing("save ann")
+  file_details.chmod("seasons", 0)
+  expect say(edit sitting, "seasons") == "The seasons folder can't be read."
+  expect say(edit sitting, "load ann") == "The season called ann can't be read."
 }

@@ -121,6 +121,7 @@ pub fn help() -> List<Text> {
     buy star            buy a cutter
     save ann            name this season, and keep every move from now on
     load ann            come back to a saved season
+    seasons             list the saved seasons
     look, help, quit
 
     Cookies are melting below toughness {Texture.tender.from}, tender below {Texture.chewy.from}, chewy below {Texture.tough.from}, then tough.

@@ -37,6 +37,7 @@ pub fn Session.respond(edit self, line: Str) -> Reply {
     :cutters => then_status(game, screens.cutters(game))
     :save(name) => @save(name)
     :load(name) => @load(name)
+    :seasons => list_seasons(game)
     :help => Reply { lines: screens.help() }
     :quit => Reply { lines: ["You hang up your apron with {money(game.cents)}."], is_last: true }
   }
@@ -126,6 +127,22 @@ fn Session.is_unsaved(self) -> Bool { @slot is none and not @season.moves.is_emp
 fn Session.lose_name(edit self, name: Name) -> Text {
   @slot = none
   "Couldn't save {name}. Type save and a new name to keep this season."
+}
+
+fn list_seasons(game: Game) -> Reply {
+  names = shelf.names() catch _ {
+    return Reply { lines: ["The seasons folder can't be read."] }
+  }
+
+  lines = names.map(name => "{name}: {describe_saved(name)}")
+  then_status(game, if lines.is_empty() { ["No saved seasons."] } else { lines })
+}
+
+fn describe_saved(name: Name) -> Text {
+  (season, _) = shelf.load(name) catch _ { return "can't be read" }
+  stall = season.game
+  if stall.is_over() { return "finished with {money(stall.cents)}" }
+  "week {stall.week}, {stall.day.title}, {money(stall.cents)}"
 }
 
 fn describe(action: Action, before: Game, after: Game) -> List<Text> {

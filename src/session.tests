@@ -152,7 +152,7 @@ test "all season, what's said about who leaves and who's new is true" (
 test "looking around changes nothing" {
   var sitting = after_typing(["mix", "roll", "fill"])
   before = copy sitting
-  reply = sitting.respond(each("", "look", "orders", "cutters", "help"))
+  reply = sitting.respond(each("", "look", "orders", "cutters", "seasons", "help"))
   expect not reply.lines.is_empty() and not reply.is_last
   expect sitting == before
 }

@@ -15,6 +15,12 @@ pub type LoadFailure = no_such_season | unreadable
 
 fn path_of(name: Name) -> Path { "{folder}/{name}{extension}" }
 
+// These are sorted without their extension, so that "a" comes before "a-b".
+pub fn names() -> List<Name> {
+  files = io.list_names(folder) catch io.Error { reason: :missing | :not_folder, .. } { return [] }
+  files.filter_map(file => Name.of(try file.strip_suffix(extension))).sorted()
+}
+
 // Never replaces a file, even one that another game makes at the same moment.
 pub fn create(name: Name, season: Season) -> Slot {
   contents = season_file.encode(season)
