@@ -31,6 +31,18 @@ new batch for a tender one, `trash` them, or `sleep` and use them tomorrow. Fuss
 but want dough that's hardly been handled. Delight them at the `market`, and they'll come back wanting
 more, or something harder to cut. `orders` shows who wants what, and `help` lists every command.
 
+## Putting a season away
+    save ann    # name this season, even mid-sheet. Every move is kept from now on
+    load ann    # come back to it, whatever --seed said
+    seasons     # list them
+
+A name is 1 to 20 letters, digits or hyphens. To try another plan, save under a new name, and the earlier
+file stays as it stands. If a move can't be written, or another game has changed the file, you're told,
+and can save under a new name. With unsaved moves, `load` is refused and `quit` has to be typed twice.
+
+Each season is the file `seasons/NAME.stall` under the working folder, which is the only folder that the
+game may access. It holds the seed, your moves and a checksum, and loading plays the moves again.
+
 ## What's proved
 These hold for every action, in any game. Most are claims on `Game.act`, with their terms in src/rules.stet.
 

@@ -23,6 +23,7 @@ pub fn opening(game: Game) -> List<Text> {
     "",
     "To begin, type these one at a time: buy star, mix, roll, star d2, fill, bake.",
     "Type help for the rest.",
+    "Type save NAME to keep your season, and load NAME to come back to it.",
     "",
   ]
 }

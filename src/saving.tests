@@ -2,7 +2,7 @@
 import file_details
 import io
 import system { FakeDisk }
-import ./session { Session }
+import ./session { Reply, Session }
 
 with Fs, Disk, FileInfo, FileControl = FakeDisk.new()
 
@@ -205,4 +205,25 @@ test "a folder that can't be read isn't taken for an empty one" {
   file_details.chmod("seasons", 0)
   expect say(edit sitting, "seasons") == "The seasons folder can't be read."
   expect say(edit sitting, "load ann") == "The season called ann can't be read."
+}
+
+test "quit goes straight through when there's nothing to lose" {
+  var sitting = after_typing(each("look", "roll", "mix\nsave ann", "save ann\nmix"))
+  expect sitting.respond("quit").is_last
+}
+
+test "an unsaved season takes a second quit, on the very next line" {
+  warning = Reply { lines: ["This season isn't saved. Type save NAME, or quit again."] }
+  var sitting = after_typing("save ann")
+  Fs.free_bytes = 0
+  _ = say(edit sitting, "mix")
+  expect sitting.respond("quit") == warning
+  _ = say(edit sitting, each("", "dance", "quit now", "help", "sleep", "save bob", "load ann"))
+  expect sitting.respond("quit") == warning
+  expect sitting.respond(each("quit", "exit")).is_last
+}
+
+test "help lists the commands for saved seasons" {
+  var sitting = Session(1)
+  expect say(edit sitting, "help").contains(each("\nsave ann ", "\nload ann ", "\nseasons "))
 }

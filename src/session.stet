@@ -13,7 +13,8 @@ import ./shelf { Slot }
 pub data Reply { lines: List<Text>, is_last: Bool = false }
 
 // `slot` is where each move is written, while the season has a name.
-pub type Session { season: Season, slot: Slot? = none }
+// `was_warned` is true if the last line was a `quit` that didn't go through.
+pub type Session { season: Season, slot: Slot? = none, was_warned: Bool = false }
 
 pub fn Session.new(seed: u32) -> Session { Session { season: Season(seed) } }
 
@@ -28,6 +29,7 @@ pub fn Session.respond(edit self, line: Str) -> Reply {
   claim Session.act.calls.size + Session.load.calls.size <= 1
   claim identical(@season, old @season) or Session.act called or Session.load called
 
+  was_warned = replace(edit @was_warned, false)
   command = commands.parse(line) catch mistake { return Reply { lines: [mistake.message] } }
   game = @season.game
   match command {
@@ -39,6 +41,10 @@ pub fn Session.respond(edit self, line: Str) -> Reply {
     :load(name) => @load(name)
     :seasons => list_seasons(game)
     :help => Reply { lines: screens.help() }
+    :quit if @is_unsaved() and not was_warned => {
+      @was_warned = true
+      Reply { lines: ["This season isn't saved. Type save NAME, or quit again."] }
+    }
     :quit => Reply { lines: ["You hang up your apron with {money(game.cents)}."], is_last: true }
   }
 }
