@@ -27,7 +27,7 @@ fn play(seed: u32) {
   }
 }
 
-fn main() -> u8 {
+pub fn main() -> u8 {
   options = cli.read<Options>("scraps") catch e { return cli.report(e) }
   play(options.seed else u32(Random.below(1_000_000))) catch e {
     return io.report(2, "scraps: {e}")
