@@ -1,5 +1,6 @@
 // These tests run the real main on a simulated machine.
-import server/scenarios { becomes_true, run_command, start_command }
+import sim
+import server/scenarios { becomes_true, check_concurrent, read_file, run_command, start_command }
 
 fn with_tool(scene: fn()) { scenarios.run(main, autostart: false, scene) }
 
@@ -66,5 +67,76 @@ test "a cookie that's too tough doesn't cover an order" with scenarios {
     output = played("buy star\nmix\nroll\nbake\nreroll\nstar d2\norders\n")
     expect output.contains("1 ready, 1 too tough")
     expect not output.contains("3 stars, tender or better")
+  })
+}
+
+fn saved_moves(name: Str) -> List<Text> {
+  lines = (read_file("seasons/{name}.stall") else panic("it was saved")).lines()
+  lines[1..lines.size - 1].map(line => copy line)
+}
+
+test "whatever fails, a named season loads with every move that was answered" with scenarios {
+  with_tool(() => {
+    has_neighbor = each(false, true)
+    if has_neighbor { _ = played("sleep\nsave bob\n") }
+    bob = read_file("seasons/bob.stall")
+
+    output = simulate(() => run_command("--seed 1", input: "save ann\nmix\nroll\nbake\n")).stdout
+    expect read_file("seasons/bob.stall") == bob
+    is_named = output.contains("Saved as ann")
+    if not is_named and read_file("seasons/ann.stall") is none { return }
+
+    moves = saved_moves("ann")
+    expect "mix roll bake".starts_with(moves.join(" "))
+    if is_named {
+      // The opening and the save have a status line each, and so does a move that lost the name.
+      (while_named, warning) = output.cut_text("Couldn't save ann. Type")
+      answered = while_named.count("h left") - if warning is none { 2 } else { 3 }
+      expect moves.size >= answered
+    } else {
+      // The first save was killed, or the disk failed again as its file was being removed.
+      expect moves.is_empty()
+    }
+
+    // Nothing that was left behind gets in the way of the next game.
+    resumed = played("load ann\nbuy star\n")
+    expect resumed.contains("Welcome back to ann") and not resumed.contains("Couldn't")
+    expect saved_moves("ann") == moves + ["buy star"]
+  })
+}
+
+test "each answer reaches the player after its move is safe" with scenarios {
+  with_tool(() => {
+    game = start_command("--seed 1")
+    game.type_text("save ann\nmix\n")
+    expect becomes_true(1s, () => game.stdout().contains("You mix"))
+    if each(true, false) { game.signal(:kill) } else { scenarios.power_loss() }
+    expect played("seasons\n").contains("ann: week 1, Friday, $15.00")
+  })
+}
+
+test "of two games that save under one name at once, only one gets it" with scenarios {
+  with_tool(() => {
+    check_concurrent("--seed 1", "--seed 2", first_input: "save ann\n", second_input: "save ann\n")
+  })
+}
+
+test "two games that move in one season at once never lose a move without saying so"
+    with scenarios {
+  with_tool(() => {
+    _ = played("save ann\n")
+    operation = each(1..=80)
+    (first, second) = sim.pause_at_file_operation(
+      operation,
+      5s,
+      () => played("load ann\nmix\n"),
+      _ => played("load ann\nsleep\n"),
+    )
+
+    if operation == 80 { expect second is none }  // So no operation was left out.
+    moves = saved_moves("ann")
+    expect not moves.is_empty()
+    expect moves.has("mix") == not first.contains("Couldn't save")
+    expect moves.has("sleep") == (second is some(output) and not output.contains("Couldn't save"))
   })
 }

@@ -227,3 +227,15 @@ test "help lists the commands for saved seasons" {
   var sitting = Session(1)
   expect say(edit sitting, "help").contains(each("\nsave ann ", "\nload ann ", "\nseasons "))
 }
+
+test "wherever a first save fails, it leaves the name free" {
+  var sitting = after_typing("mix")
+  step = each(0..12)
+  Fs.failing_changes = [step]
+  answer = say(edit sitting, "save ann")
+  if step == 11 { expect answer.starts_with("Saved as ann") }  // So no step was left out.
+  expect (answer == "Couldn't save ann.") == (file("ann") is none)
+
+  Fs.failing_changes = []
+  expect say(edit sitting, "save ann").starts_with("Saved as ann")
+}

@@ -23,17 +23,25 @@ pub fn names() -> List<Name> {
 
 // Never replaces a file, even one that another game makes at the same moment.
 pub fn create(name: Name, season: Season) -> Slot {
-  contents = season_file.encode(season)
-  is_created = save_if_free(name, contents) catch _ { fail SaveFailure.not_written }
+  slot = Slot { name, contents: season_file.encode(season) }
+  is_created = slot.save_if_free() catch _ { fail SaveFailure.not_written }
   if not is_created { fail SaveFailure.name_taken }
-  Slot { name, contents }
+  slot
 }
 
-fn save_if_free(name: Name, contents: Str) -> Bool {
-  // Looking first gives the same answer for a taken name when nothing can be written.
-  if io.exists(path_of(name)) { return false }
+fn Slot.save_if_free(self) -> Bool {
+  path = path_of(@name)
   io.make_folders(folder)
-  io.save_new(path_of(name), contents) catch io.Error { reason: :exists, .. } { return false }
+  _lock = io.lock("{folder}/")
+  if io.exists(path) { return false }
+  io.save_new(path, @contents) catch e {
+    if e.reason is :exists { return false }
+
+    // A disk can fail after the file has its name. The lock says that no other game made it.
+    if @is_unchanged() { io.remove(path) }
+    fail e
+  }
+
   true
 }
 
