@@ -3,6 +3,20 @@
 import ./game { Action, Game }
 
 pub type Season { pub readonly game: Game, pub readonly moves: List<Action> }
+  // However a season was come by, it's the game that its moves give, and each was accepted.
+  claim identical(played(@game.seed, @moves), some(@game))
+
+spec fn played(seed: u32, moves: [Action]) -> Game? {
+  last = moves.last() else return Game(seed)
+  after(try played(seed, moves[..moves.size - 1]), last)
+}
+
+// Returns none if the action is refused.
+fn after(before: Game, action: Action) -> Game? {
+  var stall = copy before
+  stall.act(action) catch _ { return none }
+  stall
+}
 
 pub fn Season.new(seed: u32) -> Season { Season { game: Game(seed), moves: [] } }
 

@@ -29,6 +29,13 @@ pub fn Session.respond(edit self, line: Str) -> Reply {
   claim Session.act.calls.size + Session.load.calls.size <= 1
   claim identical(@season, old @season) or Session.act called or Session.load called
 
+  // Nothing is written until the player saves.
+  claim never uses files except [files.read, shelf.create, Slot.write]
+  claim if old @slot is none { Slot.write never called }
+  claim before shelf.create(name, _) {
+    last commands.parse returned command and command == :save(name)
+  }
+
   was_warned = replace(edit @was_warned, false)
   command = commands.parse(line) catch mistake { return Reply { lines: [mistake.message] } }
   game = @season.game
@@ -56,6 +63,13 @@ fn then_status(game: Game, lines: [Text]) -> Reply {
 fn Session.act(edit self, action: Action) -> Reply {
   claim Season.act.calls.size <= 1
   claim identical(@season, old @season) or Season.act returned _
+
+  // By the time a move is answered, the season that it led to is written, or has lost its name.
+  claim if @slot is not none {
+    after Season.act(_, _) returned _ {
+      any Slot.write(_, written) returned _ { identical(written, @season) }
+    }
+  }
 
   before = copy @season.game
   @season.act(action) catch e {

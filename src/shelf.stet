@@ -17,6 +17,8 @@ fn path_of(name: Name) -> Path { "{folder}/{name}{extension}" }
 
 // These are sorted without their extension, so that "a" comes before "a-b".
 pub fn names() -> List<Name> {
+  claim never uses files except [files.read]
+
   files = io.list_names(folder) catch io.Error { reason: :missing | :not_folder, .. } { return [] }
   files.filter_map(file => Name.of(try file.strip_suffix(extension))).sorted()
 }
@@ -46,6 +48,9 @@ fn Slot.save_if_free(self) -> Bool {
 }
 
 pub fn load(name: Name) -> (Season, Slot) {
+  claim never uses files except [files.read]
+  claim if succeeds { result.1.name == name }
+
   found = read_season(path_of(name)) catch _ { fail LoadFailure.unreadable }
   season = found else fail LoadFailure.no_such_season
   contents = season_file.encode(season)
@@ -64,6 +69,12 @@ fn read_season(path: Path) -> Season? {
 // Replaces the file in one step, unless it has changed. Games take turns, so if two have loaded the
 // same season, only the first to move keeps it.
 pub fn Slot.write(edit self, season: Season) {
+  claim never uses files except [io.update]
+  claim @name == old @name
+  claim if succeeds {
+    @contents == season_file.encode(season) and io.update returned _
+  }
+
   contents = season_file.encode(season)
   io.update(path_of(@name), max_bytes: contents.size, found => {
     if found != @contents.bytes { fail io.error(path_of(@name), :changed) }
