@@ -2,7 +2,8 @@
 
 ## Open questions
 - **What if the sixth market can't be written?** The game would end there, but the answer says to type
-  `save` and a new name. So it stays open until that season is saved, or the player quits.
+  `save` and a new name. So it stays open, with the status line `[finished with $20.00]`, until that season
+  is saved or the player quits.
 - **What does `save` with the season's own name say, if its file has changed or gone?** "Saved" would be
   untrue, so it gets the same `Couldn't save NAME. Type save and a new name…` as a move would, and the
   season loses its name.
@@ -57,9 +58,10 @@
 - A season's name is 1 to 20 ASCII letters, digits or hyphens, taken in lower case. Extra words are refused
   before the name is checked.
 - `save` refuses any other name that's taken, even by a finished or unreadable season. A first save that
-  fails changes nothing.
+  fails leaves no file, unless the disk also fails to remove it. It may leave an empty `seasons` folder.
 - If a move can't be written, or the file has been changed or removed, the move stands, the file is left
-  alone and the season loses its name.
+  alone and the season loses its name. A disk that fails at the very end of a write may keep that move.
+- A game waits its turn while another is in the middle of writing.
 - `load` refuses, in this order: while the season in play is unsaved, a name with no file, a file that's
   unreadable, empty, cut short or altered, and a finished season. It never writes.
 - `seasons` lists names in byte order, and ignores other files, such as `Ann.stall`. A folder, a link or a

@@ -76,10 +76,17 @@ These hold for every action, in any game. Most are claims on `Game.act`, with th
 - A customer who has left never orders again.
 
 **Refusals**
-- A line that you type makes one action at most. If it makes none, or that one is refused, nothing in
-  the game changes.
+- A line that you type, other than `load`, makes one action at most. If it makes none, or that one is
+  refused, nothing in the game changes.
 - Until the season ends, you can always bake a sheet. With the board clear, you can always sleep on
   Friday and go to market on Saturday.
+
+**Saved seasons**
+- Every season, loaded or not, is exactly the game that its seed and its accepted moves give. So the rules
+  above hold in it, whatever a file held. That a file gives back the same seed and moves is only tested.
+- While a season has no name, no line but `save` writes anything. Reading a saved season never writes.
+- If a season still has its name after an accepted move, then the write of that move has succeeded.
+- `load` never replaces an unsaved season, and never gives you a finished one.
 
 ### Where the proofs stop
 - They start from an action, and end at the state of the game. Reading a command and printing the
@@ -91,6 +98,9 @@ These hold for every action, in any game. Most are claims on `Game.act`, with th
 That a rolled sheet has as many squares as the dough it was made from is checked on every roll, and that
 the apprentice's cuts fit is checked as each is stamped. If either failed, the game would stop.
 
+A file is only loaded if it's byte for byte what the game would write for the season in it. The checksum
+catches damage and hand edits. Somebody who works it out again can write any season that could be played.
+
 ## What's only tested
 - Generated games are compared with a plain model (src/model.tests) after each action. That covers hours
   and the calendar, which other actions are accepted, how much dough a roll takes, and exact toughness.
@@ -99,6 +109,12 @@ the apprentice's cuts fit is checked as each is stamped. If either failed, the g
   least one order.
 - On generated sheets, the apprentice leaves no gap that one of his cutters would fit. In small generated
   markets, no other sharing would have more cookies enjoyed.
+- Generated seasons that are loaded afresh before every line give the same answers as unbroken ones. A
+  sample file is refused when it's cut short anywhere, or has any one bit changed.
+- With simulated kills, power cuts and disk faults, a named season loads with every move that was
+  answered, and the season beside it is untouched. Of two games at once, only one gets a name, and neither
+  loses a move without saying so. The built game is also tried with a kill, pipes, links and 50 GB files.
+- Examples cover the answers to `save`, `load`, `seasons` and `quit`, word for word.
 - Examples cover the squares that each cutter covers, reading commands, prices, who is served first, how
   far a delighted customer's order grows, when a newcomer arrives and what they order, the forecast, what
   the apprentice cuts first, the prizes and the main screens. The wording of the rest isn't checked.
