@@ -59,11 +59,13 @@ pub fn load(name: Name) -> (Season, Slot) {
 
 // Returns none if nothing has that name.
 fn read_season(path: Path) -> Season? {
-  if not io.exists(path) { return none }
+  if io.exists(path) { season_file.decode(open_plain_file(path)) } else { none }
+}
 
-  // A pipe would make the game wait, and a link could lead to another season's file.
+// A pipe would make the game wait, and a link could lead to another season's file.
+fn open_plain_file(path: Path) -> io.File {
   if io.stat_no_follow(path)?.kind != :file { fail io.error(path, :not_file) }
-  season_file.decode(io.open(path))
+  io.open(path)
 }
 
 // Replaces the file in one step, unless it has changed. Games take turns, so if two have loaded the
@@ -85,6 +87,6 @@ pub fn Slot.write(edit self, season: Season) {
 }
 
 pub fn Slot.is_unchanged(self) -> Bool {
-  found = io.read(path_of(@name), max_bytes: @contents.size) catch _ { return false }
+  found = open_plain_file(path_of(@name)).read_all(@contents.size) catch _ { return false }
   found == @contents.bytes
 }

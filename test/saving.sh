@@ -37,13 +37,14 @@ echo seasons | "$PROGRAM" > out
 expect_text 'ann: week 1, Friday, $15.00'
 
 # A file that's swapped during a game is left alone, whatever takes its place.
-for swap in 'mkfifo' 'mkdir' 'truncate -s 50G' 'ln -s ann.stall'; do
+check_swap() {
+  swap=$1 next_line=$2
   start_game
   printf 'load ann\nsave swapped\n' >&3
   wait_for_text 'Saved as swapped'
   rm seasons/swapped.stall
   $swap seasons/swapped.stall
-  echo roll >&3
+  echo "$next_line" >&3
   wait_for_text "Couldn't save swapped. Type save and a new name"
   exec 3>&-
   wait "$game"
@@ -53,6 +54,11 @@ for swap in 'mkfifo' 'mkdir' 'truncate -s 50G' 'ln -s ann.stall'; do
   expect_text "swapped: can't be read"
   expect_text "There's already a season called swapped."
   rm -r seasons/swapped.stall
+}
+
+for command in 'mkfifo' 'mkdir' 'truncate -s 50G' 'ln -s ann.stall'; do
+  check_swap "$command" 'roll'
+  check_swap "$command" 'save swapped'
 done
 
 # Neither an endless file nor a season with 50 GB after it is read whole.
