@@ -28,6 +28,9 @@ pub fn Session.respond(edit self, line: Str) -> Reply {
   // can do otherwise, and it has a claim of its own.
   claim Session.act.calls.size + Session.load.calls.size <= 1
   claim identical(@season, old @season) or Session.act called or Session.load called
+  claim before Session.load(_, name) {
+    last commands.parse returned command and command == :load(name)
+  }
 
   // Nothing is written until the player saves.
   claim never uses files except [files.read, shelf.create, Slot.write]
@@ -115,8 +118,9 @@ fn Session.save(edit self, name: Name) -> Reply {
 }
 
 fn Session.load(edit self, name: Name) -> Reply {
-  claim identical(self, old self)
-    or (not (old self).is_unsaved() and shelf.load returned _ and not @season.game.is_over())
+  // Unsaved moves are never thrown away, and a finished season is never taken up.
+  claim if old @slot is none and (old @season.moves).size > 0 { identical(self, old self) }
+  claim identical(self, old self) or (shelf.load returned _ and @season.game.week <= 6)
 
   if @is_unsaved() {
     return Reply { lines: ["This season isn't saved. Type save NAME first."] }
