@@ -1,14 +1,7 @@
 # Notes
 
 ## Open questions
-- **What if the sixth market can't be written?** The game would end there, but the answer says to type
-  `save` and a new name. So it stays open, with the status line `[finished with $20.00]`, until that season
-  is saved or the player quits.
-- **What does `save` with the season's own name say, if its file has changed or gone?** "Saved" would be
-  untrue, so it gets the same `Couldn't save NAME. Type save and a new name…` as a move would, and the
-  season loses its name.
-- **What does `seasons` say if the folder is there, but can't be listed?** "No saved seasons." might be
-  untrue, so it says `The seasons folder can't be read.`
+None.
 
 ## Rules that must always hold
 1. No two cookies share a square of dough, and none hangs off the sheet, whether I place them or the
@@ -27,6 +20,8 @@
    harms another season.
 9. No file, whatever it holds, crashes the game or gives me a season that breaks the game's rules.
 10. The game accesses only the folder `seasons`, and writes nothing until I save.
+11. A plain `blend` is never tougher than the usual blend would be, and is never refused where that's accepted.
+12. When a blend says that a regular will enjoy the sheet, they enjoy the cookies cut from it.
 
 ## Other rules
 - A batch is 48 squares and costs $5. A sheet takes 4 to 64 squares, and is an oval that varies by seed.
@@ -34,8 +29,14 @@
   Fresh dough and baked cookies keep overnight unchanged.
 - A blend, or scraps that meet in the bowl, share their toughness by weight, rounded up.
 - Dough is melting below toughness 3, tender below 10, chewy below 20, and then tough.
-- A plain `blend` leaves room for up to one batch of fresh dough, takes the scraps that fit beside it, and
+- The usual blend leaves room for up to one batch of fresh dough, takes the scraps that fit beside it, and
   tops the sheet up with any more fresh dough.
+- A plain `blend` goes through the regulars as `orders` lists them, counting those who are short of cookies
+  that they'd enjoy and whose cutter is owned. It takes the most scraps, from the usual number down to one,
+  that please the first who can be pleased, and otherwise the usual number. Fewer than usual will only do
+  on a sheet of at least 32 squares, and then the answer begins by saying how many were held back, and for whom.
+- A saved blend loads with the scraps that it took when it was played, even if that was before a plain
+  `blend` held any back.
 - Cutters turn, but don't flip. A cut can be lifted for free until the sheet is baked. `undo` means `lift`.
 - A sheet has to be baked before the next roll, the night or the market. One with no cuts becomes scraps.
 - Scraps are saved overnight unless they're trashed. All raw dough is trashed at the market.
@@ -61,8 +62,13 @@
   fails leaves no file, unless the disk also fails to remove it. It may leave an empty `seasons` folder.
 - If a move can't be written, or the file has been changed or removed, the move stands, the file is left
   alone and the season loses its name. A disk that fails at the very end of a write may keep that move.
+- `save` with the season's own name, if its file has changed or gone, is answered as such a move would be,
+  and the season loses its name.
+- If the sixth market can't be written, the game stays open, with a status line like `[finished with $20.00]`,
+  until that season is saved or the player quits.
 - A game waits its turn while another is in the middle of writing.
 - `load` refuses, in this order: while the season in play is unsaved, a name with no file, a file that's
   unreadable, empty, cut short or altered, and a finished season. It never writes.
 - `seasons` lists names in byte order, and ignores other files, such as `Ann.stall`. A folder, a link or a
   pipe with a season's name can't be read.
+- If the folder is there but can't be listed, `seasons` says `The seasons folder can't be read.`
