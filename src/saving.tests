@@ -145,6 +145,23 @@ test "a loaded season replaces the one in play, and goes on being saved" {
   expect file("bob") == bob
 }
 
+// The game wrote this file before a plain `blend` held scraps back, as it now would for these
+// rabbits.
+test "a plain blend in an earlier version's file takes the scraps that it took then" {
+  moves =
+    "Scraps and Sugar 1, seed 1\nbuy rabbit\nmix\nroll\nbake\nmix\nblend\nstamp rabbit c2 up\n"
+  Fs.files["seasons/ann.stall"] = copy "{moves}check 59dcdb16\n".bytes
+  var sitting = Session(2)
+  expect say(edit sitting, "load ann").contains("56 of 64 squares are uncut.")
+  expect say(edit sitting, "bake") == """
+    Out of the oven, tender (toughness 3): 1 rabbit.
+    You put 56 scraps in the bowl.
+    [week 1, Friday, 0h left | $1.00 | fresh 0 | scraps 88 at toughness 2]
+    """
+
+  expect file("ann") == "{moves}bake\ncheck eb886798\n"
+}
+
 test "a load that's refused says why, and changes nothing" {
   _ = after_typing("save idle" + "\nsleep\nmarket".repeat(6))
   Fs.files["seasons/empty.stall"] = []
