@@ -1,7 +1,6 @@
 // The apprentice only proposes cuts. They go on the real sheet by `Sheet.stamp`, as the player's
 // do.
 import ./customers { Basket }
-import ./dough { texture_of }
 import ./shapes { Cut, Shape, Turn }
 import ./sheet { Sheet }
 
@@ -27,7 +26,7 @@ pub fn plan(sheet: Sheet, cutters: [Shape], baskets: [Basket]) -> List<Cut> {
 fn still_wanted(shape: Shape, toughness: Size, baskets: [Basket]) -> Int {
   baskets
     .filter(basket => basket.order.shape == shape)
-    .filter(basket => texture_of(toughness).from <= basket.order.customer.taste.from)
+    .filter(basket => basket.order.customer.enjoys(toughness))
     .sum(basket => basket.shortfall())
 }
 

@@ -15,6 +15,8 @@ pub table Customer | title: Str        | taste: Texture | percent: Int {
   tam              | "Old Tam"         | :tough         | 80
 }
 
+pub fn Customer.enjoys(self, toughness: Size) -> Bool { texture_of(toughness).from <= @taste.from }
+
 pub type Count = Int where it >= 1
 
 pub data Order { customer: Customer, shape: Shape, count: Count }

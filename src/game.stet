@@ -165,16 +165,16 @@ fn Game.reroll(edit self, scraps: Size?) {
   @roll(scraps else min(@kitchen.bowl.squares, max_sheet_squares), 0)
 }
 
-// Unless the player says otherwise, a blend has room for a whole batch of fresh dough.
+// With no amounts this is the usual blend, which saved seasons rely on. To hold scraps back, the
+// session names an amount.
 fn Game.blend(edit self, scraps: Size?, fresh: Size?) {
   @check_ready_to_roll()
   if @kitchen.bowl.squares == 0 { fail kitchen.Refusal.too_few_scraps }
   if @kitchen.fresh == 0 { fail kitchen.Refusal.too_few_fresh }
 
-  room_for_scraps = max_sheet_squares - min(@kitchen.fresh, kitchen.batch_squares)
-  scrap_squares = scraps else min(@kitchen.bowl.squares, room_for_scraps)
-  room_for_fresh = Size.of(max_sheet_squares - scrap_squares) else fail kitchen.Refusal.sheet_size
-  @roll(scrap_squares, fresh else min(@kitchen.fresh, room_for_fresh))
+  scrap_squares = scraps else @kitchen.usual_scraps()
+  if scrap_squares > max_sheet_squares { fail kitchen.Refusal.sheet_size }
+  @roll(scrap_squares, fresh else @kitchen.top_up(scrap_squares))
 }
 
 fn Game.check_ready_to_roll(self) {

@@ -68,6 +68,18 @@ pub fn Kitchen.mix(edit self) {
   @fresh += batch_squares
 }
 
+// The scraps that a blend usually takes, which leaves room for a whole batch of fresh dough.
+pub fn Kitchen.usual_scraps(self) -> Size {
+  min(@bowl.squares, max_sheet_squares - min(@fresh, batch_squares))
+}
+
+// The fresh dough that fits on a sheet beside these scraps.
+pub fn Kitchen.top_up(self, scraps: Size) -> Size {
+  require scraps <= max_sheet_squares
+
+  min(@fresh, max_sheet_squares - scraps)
+}
+
 pub fn Kitchen.roll(edit self, scraps: Size, fresh: Size, seed: Int) {
   claim succeeds
     == (old @board is none

@@ -1,4 +1,5 @@
 // What the player sees of the stall.
+import ./blending
 import ./customers { Basket }
 import ./dough { Texture, texture_of }
 import ./drawing
@@ -108,7 +109,8 @@ pub fn help() -> List<Text> {
     mix                 mix {batch_squares} squares of fresh dough, for {money(batch_cents)} (1 hour)
     roll [N]            roll out fresh dough, up to 64 squares (1 hour)
     reroll [N]          roll out scraps, which adds {dough.reroll_toughness} to their toughness (1 hour)
-    blend [N [M]]       reroll N scraps with M fresh, sharing the toughness (1 hour)
+    blend N [M]         reroll N scraps with M fresh, sharing the toughness (1 hour)
+    blend               the same, but hold scraps back if a regular would then enjoy the sheet
     stamp star d2 left  cut a shape, pointing up, right, down or left. Or: star d2 l
     apprentice [star]   have the gaps filled, for {money(wage_cents)} a cookie. Or just: fill
     lift [B]            smooth over cut B, or the latest one
@@ -128,6 +130,10 @@ pub fn help() -> List<Text> {
     A regular pays half for a cookie that's one step too tough, and refuses worse. Fill an
     order well and it grows. Deliver less than half and it shrinks. Passers-by take up to
     {market.passers_by} spare cookies, at half price or less.
+
+    A plain blend tries the regulars in turn, as orders lists them, if they're short of cookies
+    they'd enjoy and you have their cutter. It takes the most scraps that will please the first
+    who can be pleased, but only holds any back if the sheet still has {blending.worthwhile_squares} squares.
     """.lines()
     .map(line => copy line)
 }

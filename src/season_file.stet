@@ -7,6 +7,7 @@
 //
 // It's read by playing the moves again, so no file can give a season that a player couldn't reach.
 // That also means that a change to the rules, or to how a seed is used, needs a new heading.
+// A `blend` with no amounts is always the usual blend. One that held scraps back has its amount.
 import crc
 import io
 import ./commands

@@ -1,4 +1,5 @@
 // Answers each line that the player types.
+import ./blending { Holdback }
 import ./commands { Name }
 import ./drawing
 import ./game { Action, Game }
@@ -63,7 +64,7 @@ fn then_status(game: Game, lines: [Text]) -> Reply {
   Reply { lines: lines + [screens.status(game)] }
 }
 
-fn Session.act(edit self, action: Action) -> Reply {
+fn Session.act(edit self, typed: Action) -> Reply {
   claim Season.act.calls.size <= 1
   claim identical(@season, old @season) or Season.act returned _
 
@@ -75,6 +76,11 @@ fn Session.act(edit self, action: Action) -> Reply {
   }
 
   before = copy @season.game
+
+  // A blend that holds scraps back is played and saved with its amount, so loading never redoes the
+  // sum.
+  holdback = if typed is :blend(none, none) { blending.holdback(before) } else { none }
+  action: Action = if holdback is some(fewer) { :blend(fewer.scraps, none) } else { typed }
   @season.act(action) catch e {
     message = match e {
       game.Refusal(refusal) => explain_refusal(refusal)
@@ -86,7 +92,8 @@ fn Session.act(edit self, action: Action) -> Reply {
   }
 
   stall = @season.game
-  lines = describe(action, before, stall)
+  var lines = describe(action, before, stall)
+  if holdback is some(fewer) { lines.insert(0, describe_holdback(fewer)) }
   if edit @slot is some(slot) {
     slot.write(@season) catch _ {
       // The game stays open even after its last market, so that the player can save it.
@@ -192,6 +199,11 @@ fn describe(action: Action, before: Game, after: Game) -> List<Text> {
     }
     :market => reports.market_day(before, after)
   }
+}
+
+fn describe_holdback(holdback: Holdback) -> Text {
+  scraps = holdback.held.with_noun("scrap")
+  "You hold back {scraps}, so that {holdback.customer.title} will enjoy this sheet."
 }
 
 fn describe_baking(before: Game, after: Game) -> List<Text> {
