@@ -15,7 +15,11 @@ pub table Customer | title: Str        | taste: Texture | percent: Int {
   tam              | "Old Tam"         | :tough         | 80
 }
 
-pub fn Customer.enjoys(self, toughness: Size) -> Bool { texture_of(toughness).from <= @taste.from }
+pub fn Customer.enjoys(self, toughness: Size) -> Bool {
+  claim result == (opinion_by_toughness(@taste, toughness) is :enjoys)
+
+  texture_of(toughness).from <= @taste.from
+}
 
 pub type Count = Int where it >= 1
 
@@ -24,7 +28,7 @@ pub data Order { customer: Customer, shape: Shape, count: Count }
 pub type Opinion = enjoys | grumbles | refuses
 
 // The same rule as `Order.opinion`, written out in the numbers that the player is given.
-spec fn opinion_by_toughness(taste: Texture, toughness: Int) -> Opinion {
+pub spec fn opinion_by_toughness(taste: Texture, toughness: Int) -> Opinion {
   match taste {
     :melting => if toughness < 3 { :enjoys } else if toughness < 10 { :grumbles } else { :refuses }
     :tender => if toughness < 10 { :enjoys } else if toughness < 20 { :grumbles } else { :refuses }

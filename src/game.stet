@@ -99,6 +99,13 @@ pub fn Game.act(edit self, action: Action) {
   // The apprentice only adds to the player's cuts.
   claim if action is :apprentice(_) { cuts.is_prefix_of(cuts_on(@kitchen.board)) }
 
+  // A blend takes the scraps that it's given, or the usual number, and fresh dough tops it up.
+  claim if action is :blend(amount, none) {
+    scraps = amount else rules.usual_scraps(old @kitchen)
+    succeeds == rules.can_blend(old self, scraps)
+      and if succeeds { rules.has_blended(scraps, old @kitchen, @kitchen) }
+  }
+
   // The dough, the cookies and the money carry over from each action to the next.
   claim if succeeds { rules.keeps_dough(action, old @kitchen, @kitchen) }
   claim if succeeds { rules.keeps_toughness(action, old @kitchen, @kitchen) }

@@ -97,6 +97,10 @@ pub fn Kitchen.roll(edit self, scraps: Size, fresh: Size, seed: Int) {
       and sheet.toughness * (scraps + fresh) > old @bowl.toughness * scraps
   }
 
+  claim if succeeds and @board is some(sheet) {
+    sheet.toughness == (scraps * (old @bowl.toughness + 10)).ceil_div(scraps + fresh)
+  }
+
   claim @bowl.toughness == old @bowl.toughness
 
   if @board is not none { fail Refusal.board_in_use }

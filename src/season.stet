@@ -1,6 +1,9 @@
 // A game together with the moves that led to it. A seed always gives the same game, so the seed and
 // the moves are all that it takes to come back to one.
+import ./blending { Holdback }
 import ./game { Action, Game }
+import ./kitchen { squares_on }
+import ./rules
 
 pub type Season { pub readonly game: Game, pub readonly moves: List<Action> }
   // However a season was come by, it's the game that its moves give, and each was accepted.
@@ -26,6 +29,41 @@ pub fn Season.act(edit self, action: Action) {
 
   @game.act(action)
   @moves.push(action)
+}
+
+// Plays a move that the player has just typed. A plain blend that holds scraps back is kept with
+// its amount, so that loading a season never does the sum again.
+pub fn Season.play(edit self, action: Action) -> Holdback? {
+  // A plain blend is accepted just when the usual blend would be, and is never tougher.
+  spec kitchen = old @game.kitchen
+  spec usual = rules.usual_scraps(kitchen)
+  claim if action is :blend(none, none) { succeeds == rules.can_blend(old @game, usual) }
+  claim if succeeds and action is :blend(none, none) {
+    @game.kitchen.board is some(sheet) and sheet.toughness <= rules.blend_toughness(kitchen, usual)
+  }
+
+  // Only a plain blend holds anything back, and what the player is told about it is true.
+  claim if succeeds {
+    result == if action is :blend(none, none) { blending.holdback(old @game) } else { none }
+  }
+
+  claim if succeeds and result is some(told) {
+    told.held > 0
+      and rules.has_blended(usual - told.held, kitchen, @game.kitchen)
+      and rules.pleases(told.customer, @game.kitchen)
+      and squares_on(@game.kitchen.board) >= 32
+  }
+
+  // Every other move goes just as it was typed.
+  claim if succeeds and result is none { @moves == old @moves + [action] }
+
+  holdback = if action is :blend(none, none) { blending.holdback(@game) } else { none }
+  if holdback is some(fewer) {
+    proof rules.fewer_scraps_are_no_tougher(@game.kitchen, fewer.scraps, fewer.scraps + fewer.held)
+  }
+
+  @act(if holdback is some(fewer) { :blend(fewer.scraps, none) } else { action })
+  holdback
 }
 
 test "a season remembers the moves that were accepted, and no others" {

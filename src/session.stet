@@ -64,7 +64,7 @@ fn then_status(game: Game, lines: [Text]) -> Reply {
   Reply { lines: lines + [screens.status(game)] }
 }
 
-fn Session.act(edit self, typed: Action) -> Reply {
+fn Session.act(edit self, action: Action) -> Reply {
   claim Season.act.calls.size <= 1
   claim identical(@season, old @season) or Season.act returned _
 
@@ -76,12 +76,7 @@ fn Session.act(edit self, typed: Action) -> Reply {
   }
 
   before = copy @season.game
-
-  // A blend that holds scraps back is played and saved with its amount, so loading never redoes the
-  // sum.
-  holdback = if typed is :blend(none, none) { blending.holdback(before) } else { none }
-  action: Action = if holdback is some(fewer) { :blend(fewer.scraps, none) } else { typed }
-  @season.act(action) catch e {
+  holdback = @season.play(action) catch e {
     message = match e {
       game.Refusal(refusal) => explain_refusal(refusal)
       kitchen.Refusal(refusal) => copy refusal.message
