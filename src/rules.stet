@@ -97,9 +97,6 @@ pub proof fn fewer_scraps_are_no_tougher(kitchen: Kitchen, fewer: Int, more: Int
   spec limit = blend_toughness(kitchen, more)
   prove fewer * large <= more * small
   prove more * rerolled <= limit * large
-  prove fewer * rerolled * large <= more * rerolled * small
-  prove fewer * rerolled * large <= limit * small * large
-  prove fewer * rerolled <= limit * small
 }
 
 // There's a sheet on the board, and the customer enjoys any cookie that's as tough as it is.
