@@ -31,6 +31,19 @@ new batch for a tender one, `trash` them, or `sleep` and use them tomorrow. Fuss
 but want dough that's hardly been handled. Delight them at the `market`, and they'll come back wanting
 more, or something harder to cut. `orders` shows who wants what, and `help` lists every command.
 
+## A plain blend
+The usual blend takes as many scraps as fit beside a batch of fresh dough. `blend` with no amounts takes
+fewer if that will please a regular, and tells you so:
+
+    You hold back 4 scraps, so that Madame Odile will enjoy this sheet.
+
+It goes through the regulars as `orders` lists them, counting those who are still short of cookies that
+they'd enjoy, and whose cutter you own. The first who can be pleased settles it, and it takes the most scraps
+that give a sheet they'd enjoy. Fresh dough tops the sheet up. It always takes at least one scrap, and only
+holds any back if the sheet still has 32 squares. If nobody can be pleased, you get the usual blend.
+
+To choose for yourself, `blend 12` takes 12 scraps, and `blend 12 30` takes 30 squares of fresh dough too.
+
 ## Putting a season away
     save ann    # name this season, even mid-sheet. Every move is kept from now on
     load ann    # come back to it, whatever --seed said
@@ -41,7 +54,8 @@ file stays as it stands. If a move can't be written, or another game has changed
 and can save under a new name. With unsaved moves, `load` is refused and `quit` has to be typed twice.
 
 Each season is the file `seasons/NAME.stall` under the working folder, which is the only folder that the
-game may access. It holds the seed, your moves and a checksum, and loading plays the moves again.
+game may access. It holds the seed, your moves and a checksum, and loading plays the moves again. A blend
+comes back with the scraps that it took at the time, even from before a plain `blend` held any back.
 
 ## What's proved
 These hold for every action, in any game. Most are claims on `Game.act`, with their terms in src/rules.stet.
@@ -59,6 +73,14 @@ These hold for every action, in any game. Most are claims on `Game.act`, with th
   never loses any, and a night's rest never softens scraps. Toughness only leaves the kitchen with the
   dough that's trashed or taken to market.
 - Each cut bakes into one cookie of its shape, as tough as its sheet, which reaches the market unchanged.
+
+**A plain blend** (the claims on `Season.play` and `blending.holdback`)
+- It's never tougher than the usual blend would be, and is accepted just when that would be.
+- When it holds scraps back for a regular, they enjoy cookies as tough as that sheet, which has at least 32
+  squares. The bowl keeps that many more scraps than usual, as tough as they were.
+- It takes the most scraps that please the first regular who counts and can be pleased, or else the usual
+  number. The order of the regulars, and who is still short, come from the forecast and are only tested.
+- A blend with an amount never holds anything back.
 
 **The market**
 - Each cookie goes to one buyer or stays unsold. A regular only gets the shape they ordered, no more than
@@ -104,6 +126,8 @@ catches damage and hand edits. Somebody who works it out again can write any sea
 ## What's only tested
 - Generated games are compared with a plain model (src/model.tests) after each action. That covers hours
   and the calendar, which other actions are accepted, how much dough a roll takes, and exact toughness.
+- In generated seasons, a plain `blend` is compared with a model that reads the `orders` screen
+  (src/blending.tests). One file from before it held scraps back has to load and go on as it did.
 - In generated games, the printed sheet, the dough ledger and the market's takings have to add up.
 - In generated seasons, the market report is right about who leaves and who's new, and every week has at
   least one order.
@@ -114,7 +138,7 @@ catches damage and hand edits. Somebody who works it out again can write any sea
 - With simulated kills, power cuts and disk faults, a named season loads with every move that was
   answered, and the season beside it is untouched. Of two games at once, only one gets a name, and neither
   loses a move without saying so. The built game is also tried with a kill, pipes, links and 50 GB files.
-- Examples cover the answers to `save`, `load`, `seasons` and `quit`, word for word.
+- Examples cover the answers to `blend`, `save`, `load`, `seasons` and `quit`, word for word.
 - Examples cover the squares that each cutter covers, reading commands, prices, who is served first, how
   far a delighted customer's order grows, when a newcomer arrives and what they order, the forecast, what
   the apprentice cuts first, the prizes and the main screens. The wording of the rest isn't checked.
