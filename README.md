@@ -69,18 +69,18 @@ These hold for every action, in any game. Most are claims on `Game.act`, with th
 - Every square that's mixed is fresh dough, on the board, in a cookie, in the scrap bowl or in the trash.
   After a market, it's all in cookies or the trash.
 - Only `mix` makes dough. Only `trash` and `market` throw any away, and they never throw away a cookie.
-- A sheet of rerolled scraps is tougher than the bowl they came from. Blending shares toughness out but
-  never loses any, and a night's rest never softens scraps. Toughness only leaves the kitchen with the
-  dough that's trashed or taken to market.
+- A sheet of rerolled scraps is tougher than the bowl they came from, and a night's rest never softens them.
+- Dough that meets in a blend or in the bowl shares its toughness. That can soften the tougher part, but
+  none is lost: toughness only leaves the kitchen with dough that's trashed or taken to market.
 - Each cut bakes into one cookie of its shape, as tough as its sheet, which reaches the market unchanged.
 
 **A plain blend** (the claims on `Season.play` and `blending.holdback`)
-- It's never tougher than the usual blend would be, and is accepted just when that would be.
+- It's never tougher than the usual blend, and is only refused when the usual blend would be.
 - When it holds scraps back for a regular, they enjoy cookies as tough as that sheet, which has at least 32
   squares. The bowl keeps that many more scraps than usual, as tough as they were.
-- It takes the most scraps that please the first regular who counts and can be pleased, or else the usual
-  number. The order of the regulars, and who is still short, come from the forecast and are only tested.
-- A blend with an amount never holds anything back.
+- It chooses the regular and the number of scraps as "A plain blend" says above. Putting the regulars in
+  order, and working out who is still short, are only tested.
+- `blend N` takes exactly N scraps. That `blend N M` takes just what you say is only tested.
 
 **The market**
 - Each cookie goes to one buyer or stays unsold. A regular only gets the shape they ordered, no more than
@@ -100,20 +100,23 @@ These hold for every action, in any game. Most are claims on `Game.act`, with th
 **Refusals**
 - A line that you type, other than `load`, makes one action at most. If it makes none, or that one is
   refused, nothing in the game changes.
-- Until the season ends, you can always bake a sheet. With the board clear, you can always sleep on
-  Friday and go to market on Saturday.
+- Until the season ends, you can always bake the sheet that's on the board. With the board clear, you can
+  always sleep on Friday and go to market on Saturday.
 
 **Saved seasons**
 - Every season, loaded or not, is exactly the game that its seed and its accepted moves give. So the rules
-  above hold in it, whatever a file held. That a file gives back the same seed and moves is only tested.
+  above hold in it, whatever a file held.
 - While a season has no name, no line but `save` writes anything. Reading a saved season never writes.
-- If a season still has its name after an accepted move, then the write of that move has succeeded.
-- `load` never replaces an unsaved season, and never gives you a finished one.
+- A named season is written after each accepted move, or else it loses its name.
+- `load` never gives you a finished season, and never replaces one that has moves but no name. It does
+  replace a named one, even if that season's file has been damaged or removed since your last move.
 
 ### Where the proofs stop
 - They start from an action, and end at the state of the game. Reading a command and printing the
   answer are only tested.
 - They take a cutter's squares from `Cut.new`, and use the game's own price lists. Those are only tested.
+- They say when a season is written, but not what ends up on the disk. That your file gives back the same
+  seed and moves, and that saving leaves other seasons alone, are only tested.
 - They don't say that the program never crashes or hangs.
 
 ## What's checked as it runs
