@@ -7,6 +7,8 @@ import ./session { Reply, Session }
 with Fs, Disk, FileInfo, FileControl = FakeDisk.new()
 
 const lost_ann = "Couldn't save ann. Type save and a new name to keep this season."
+const ann_is_gone = "The saved copy of ann has gone or changed."
+const quit_warning = "This season isn't saved. Type save NAME, or quit again."
 
 // Types each line, and returns the answer to the last.
 fn say(edit sitting: Session, lines: Str) -> Text {
@@ -230,7 +232,7 @@ test "quit goes straight through when there's nothing to lose" {
 }
 
 test "an unsaved season takes a second quit, on the very next line" {
-  warning = Reply { lines: ["This season isn't saved. Type save NAME, or quit again."] }
+  warning = Reply { lines: [quit_warning] }
   var sitting = after_typing("save ann")
   Fs.free_bytes = 0
   _ = say(edit sitting, "mix")
@@ -238,6 +240,29 @@ test "an unsaved season takes a second quit, on the very next line" {
   _ = say(edit sitting, each("", "dance", "quit now", "help", "sleep", "save bob", "load ann"))
   expect sitting.respond("quit") == warning
   expect sitting.respond(each("quit", "exit")).is_last
+}
+
+test "load doesn't drop a season whose file has been cut short" {
+  var sitting = after_typing("save bob\nsave ann\nmix")
+  Fs.files["seasons/ann.stall"].truncate(30)
+  ann = file("ann")
+  refusal = "This season isn't saved. Type save NAME first."
+  expect say(edit sitting, "load Bob!").starts_with("A name is 1 to 20")
+  expect say(edit sitting, "load {each("bob", "ann", "ghost")}") == "{ann_is_gone}\n{refusal}"
+  expect say(edit sitting, "load bob") == refusal
+  expect say(edit sitting, "quit") == quit_warning
+
+  _ = say(edit sitting, "save cat")
+  expect has_move("cat", "mix")
+  expect file("ann") == ann
+}
+
+test "quit warns of a season whose file has been removed" {
+  var sitting = after_typing("save ann\nmix")
+  Fs.files.swap_remove("seasons/ann.stall")
+  expect sitting.respond("quit") == Reply { lines: [ann_is_gone, quit_warning] }
+  expect sitting.respond("quit").is_last
+  expect file("ann") is none
 }
 
 test "help lists the commands for saved seasons" {
