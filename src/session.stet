@@ -11,6 +11,8 @@ import ./shapes { Spot }
 import ./sheet { Misfit }
 import ./shelf { Slot }
 
+const quit_warning = "This season isn't saved. Type save NAME, or quit again."
+
 pub data Reply { lines: List<Text>, is_last: Bool = false }
 
 // `slot` is where each move is written, while the season has a name.
@@ -33,6 +35,15 @@ pub fn Session.respond(edit self, line: Str) -> Reply {
     last commands.parse returned command and command == :load(name)
   }
 
+  // No move is dropped unless a file has just given it back, or the last line brought a warning.
+  // A move or a save only ends the game once it has written the finished season.
+  claim identical(@season, old @season) or Session.act called or is_safe_to_drop(old @season)
+  claim if result.is_last {
+    Session.act called or Session.save called or is_safe_to_drop(old @season) or old @was_warned
+  }
+
+  claim if @was_warned { result.lines.last() == quit_warning }
+
   // Nothing is written until the player saves.
   claim never uses files except [files.read, shelf.create, Slot.write]
   claim if old @slot is none { Slot.write never called }
@@ -54,9 +65,15 @@ pub fn Session.respond(edit self, line: Str) -> Reply {
     :help => Reply { lines: screens.help() }
     :quit if @is_unsaved() and not was_warned => {
       @was_warned = true
-      Reply { lines: ["This season isn't saved. Type save NAME, or quit again."] }
+      Reply { lines: [quit_warning] }
     }
     :quit => Reply { lines: ["You hang up your apron with {money(game.cents)}."], is_last: true }
+  }
+}
+
+spec fn is_safe_to_drop(mine: Season) -> Bool {
+  mine.moves.is_empty() or any shelf.load(_) returned found {
+    found.0.game.seed == mine.game.seed and mine.moves.is_prefix_of(found.0.moves)
   }
 }
 
