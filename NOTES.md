@@ -22,6 +22,7 @@ None.
 10. The game accesses only the folder `seasons`, and writes nothing until I save.
 11. A plain `blend` is never tougher than the usual blend would be, and is never refused where that's accepted.
 12. When a blend says that a regular will enjoy the sheet, they enjoy the cookies cut from it.
+13. Neither `load` nor `quit` drops a move that's saved nowhere, unless I've been warned.
 
 ## Other rules
 - A batch is 48 squares and costs $5. A sheet takes 4 to 64 squares, and is an oval that varies by seed.
@@ -67,6 +68,10 @@ None.
 - If the sixth market can't be written, the game stays open, with a status line like `[finished with $20.00]`,
   until that season is saved or the player quits.
 - A game waits its turn while another is in the middle of writing.
+- In a named season with moves, `quit` and `load` first check that its file would load with the same seed and
+  begin with all of those moves. If not, the file is left alone, the season loses its name, and the answer is
+  `The saved copy of NAME has gone or changed.` and then that of any unsaved season. `load` checks the name
+  that was typed first. Its refusal doesn't count as a first `quit`, and the end of input checks nothing.
 - `load` refuses, in this order: while the season in play is unsaved, a name with no file, a file that's
   unreadable, empty, cut short or altered, and a finished season. It never writes.
 - `seasons` lists names in byte order, and ignores other files, such as `Ann.stall`. A folder, a link or a

@@ -53,6 +53,9 @@ A name is 1 to 20 letters, digits or hyphens. To try another plan, save under a 
 file stays as it stands. If a move can't be written, or another game has changed the file, you're told,
 and can save under a new name. With unsaved moves, `load` is refused and `quit` has to be typed twice.
 
+Before `quit` or `load` lets go of a named season, it makes sure that the file would still give back every
+one of your moves. If it wouldn't, you're told, and the season counts as unsaved.
+
 Each season is the file `seasons/NAME.stall` under the working folder, which is the only folder that the
 game may access. It holds the seed, your moves and a checksum, and loading plays the moves again. A blend
 comes back with the scraps that it took at the time, even from before a plain `blend` held any back.
@@ -108,8 +111,10 @@ These hold for every action, in any game. Most are claims on `Game.act`, with th
   above hold in it, whatever a file held.
 - While a season has no name, no line but `save` writes anything. Reading a saved season never writes.
 - A named season is written after each accepted move, or else it loses its name.
-- `load` never gives you a finished season, and never replaces one that has moves but no name. It does
-  replace a named one, even if that season's file has been damaged or removed since your last move.
+- `load` never gives you a finished season, and never replaces one that has moves but no name.
+- `load` and `quit` only let go of your moves if a saved season has just been read that has your seed and
+  begins with all of them, or if the last line was answered with the warning to quit again. That they don't
+  warn you needlessly is only tested.
 
 ### Where the proofs stop
 - They start from an action, and end at the state of the game. Reading a command and printing the
@@ -141,6 +146,8 @@ catches damage and hand edits. Somebody who works it out again can write any sea
 - With simulated kills, power cuts and disk faults, a named season loads with every move that was
   answered, and the season beside it is untouched. Of two games at once, only one gets a name, and neither
   loses a move without saying so. The built game is also tried with a kill, pipes, links and 50 GB files.
+- Files are removed, damaged, replaced and played on in generated ways, and `quit` and `load` have to warn just
+  when a move would be lost (src/leaving.tests).
 - Examples cover the answers to `blend`, `save`, `load`, `seasons` and `quit`, word for word.
 - Examples cover the squares that each cutter covers, reading commands, prices, who is served first, how
   far a delighted customer's order grows, when a newcomer arrives and what they order, the forecast, what

@@ -115,6 +115,18 @@ test "each answer reaches the player after its move is safe" with scenarios {
   })
 }
 
+test "the end of input ends the game at once, even if its file has gone" with scenarios {
+  with_tool(() => {
+    game = start_command("--seed 1")
+    game.type_text("save ann\nmix\n")
+    expect becomes_true(1s, () => game.stdout().contains("You mix"))
+    scenarios.remove_file("seasons/ann.stall")
+    output = game.stdout()
+    game.close_input()
+    expect game.wait_for_exit(1s) == 0 and game.stdout() == output
+  })
+}
+
 test "of two games that save under one name at once, only one gets it" with scenarios {
   with_tool(() => {
     check_concurrent("--seed 1", "--seed 2", first_input: "save ann\n", second_input: "save ann\n")

@@ -63,11 +63,7 @@ pub fn Session.respond(edit self, line: Str) -> Reply {
     :load(name) => @load(name)
     :seasons => list_seasons(game)
     :help => Reply { lines: screens.help() }
-    :quit if @is_unsaved() and not was_warned => {
-      @was_warned = true
-      Reply { lines: [quit_warning] }
-    }
-    :quit => Reply { lines: ["You hang up your apron with {money(game.cents)}."], is_last: true }
+    :quit => @quit(was_warned)
   }
 }
 
@@ -139,10 +135,13 @@ fn Session.save(edit self, name: Name) -> Reply {
 fn Session.load(edit self, name: Name) -> Reply {
   // Unsaved moves are never thrown away, and a finished season is never taken up.
   claim if old @slot is none and (old @season.moves).size > 0 { identical(self, old self) }
-  claim identical(self, old self) or (shelf.load returned _ and @season.game.week <= 6)
+  claim identical(self, old self)
+    or (identical(self, Session { ..old self, slot: none }) and not is_safe_to_drop(@season))
+    or (shelf.load(name) returned _ and @season.game.week <= 6)
 
+  news = @check_saved_copy()
   if @is_unsaved() {
-    return Reply { lines: ["This season isn't saved. Type save NAME first."] }
+    return Reply { lines: news + ["This season isn't saved. Type save NAME first."] }
   }
 
   (season, slot) = shelf.load(name) catch failure {
@@ -162,6 +161,30 @@ fn Session.load(edit self, name: Name) -> Reply {
   stall = @season.game
   greeting = "Welcome back to {name} (seed {stall.seed})."
   then_status(stall, [greeting] + screens.look(stall) + screens.orders(stall))
+}
+
+fn Session.quit(edit self, was_warned: Bool) -> Reply {
+  news = @check_saved_copy()
+  if @is_unsaved() and not was_warned {
+    @was_warned = true
+    return Reply { lines: news + [quit_warning] }
+  }
+
+  Reply { lines: ["You hang up your apron with {money(@season.game.cents)}."], is_last: true }
+}
+
+// Takes the season's name away if its file wouldn't give back every move, and returns the line that
+// says so, if there is one. It doesn't matter if another game has played on.
+fn Session.check_saved_copy(edit self) -> List<Text> {
+  name = copy @slot?.name else return []
+  if @season.moves.is_empty() or gives_back(name, @season) { return [] }
+  @slot = none
+  ["The saved copy of {name} has gone or changed."]
+}
+
+fn gives_back(name: Name, mine: Season) -> Bool {
+  (saved, _) = shelf.load(name) catch _ { return false }
+  saved.game.seed == mine.game.seed and saved.moves.starts_with(mine.moves)
 }
 
 fn Session.is_unsaved(self) -> Bool { @slot is none and not @season.moves.is_empty() }

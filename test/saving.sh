@@ -38,14 +38,14 @@ expect_text 'ann: week 1, Friday, $15.00'
 
 # A file that's swapped during a game is left alone, whatever takes its place.
 check_swap() {
-  swap=$1 next_line=$2
+  swap=$1 next_line=$2 answer=$3
   start_game
   printf 'load ann\nsave swapped\n' >&3
   wait_for_text 'Saved as swapped'
   rm seasons/swapped.stall
   $swap seasons/swapped.stall
   echo "$next_line" >&3
-  wait_for_text "Couldn't save swapped. Type save and a new name"
+  wait_for_text "$answer"
   exec 3>&-
   wait "$game"
   if grep -q roll seasons/ann.stall; then echo "another season was changed"; exit 1; fi
@@ -56,9 +56,13 @@ check_swap() {
   rm -r seasons/swapped.stall
 }
 
+not_saved="Couldn't save swapped. Type save and a new name"
+gone='The saved copy of swapped has gone or changed.'
 for command in 'mkfifo' 'mkdir' 'truncate -s 50G' 'ln -s ann.stall'; do
-  check_swap "$command" 'roll'
-  check_swap "$command" 'save swapped'
+  check_swap "$command" 'roll' "$not_saved"
+  check_swap "$command" 'save swapped' "$not_saved"
+  check_swap "$command" 'quit' "$gone"
+  check_swap "$command" 'load ann' "$gone"
 done
 
 # Neither an endless file nor a season with 50 GB after it is read whole.
