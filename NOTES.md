@@ -23,6 +23,8 @@ None.
 11. A plain `blend` is never tougher than the usual blend would be, and is never refused where that's accepted.
 12. When a blend says that a regular will enjoy the sheet, they enjoy the cookies cut from it.
 13. Neither `load` nor `quit` drops a move that's saved nowhere, unless I've been warned.
+14. A cut keeps its letter for as long as it's on the sheet, and `lift` with a letter lifts just the cut that's
+    drawn with it.
 
 ## Other rules
 - A batch is 48 squares and costs $5. A sheet takes 4 to 64 squares, and is an oval that varies by seed.
@@ -39,6 +41,8 @@ None.
 - A saved blend loads with the scraps that it took when it was played, even if that was before a plain
   `blend` held any back.
 - Cutters turn, but don't flip. A cut can be lifted for free until the sheet is baked. `undo` means `lift`.
+- A season that was saved before cuts kept their letters loads with the same cuts, lettered as though they always
+  had. Its next move rewrites the file in today's form, which that earlier game can't read.
 - A sheet has to be baked before the next roll, the night or the market. One with no cuts becomes scraps.
 - Scraps are saved overnight unless they're trashed. All raw dough is trashed at the market.
 - The apprentice costs 25 cents a cut, with no refund for a lifted one. He cuts first for customers who

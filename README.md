@@ -26,6 +26,9 @@ With `--seed 1`, type `buy star`, `buy rabbit`, `mix`, `roll`, `star d2` and `ap
 Each dot is a square of dough, and each letter is a cookie. The square that you name, here d2, gets the
 leftmost square of the cutter's top row. Add `right`, `down` or `left` to turn it. `cutters` draws them all.
 
+`lift b` smooths cut B over, and a plain `lift` takes the latest cut that's there. A cut keeps its letter
+until it's lifted or baked, and a new one takes the first letter that isn't on the sheet.
+
 Now `bake`, and the 16 scraps go in the bowl. You can `reroll` them for a chewy sheet, `blend` them with a
 new batch for a tender one, `trash` them, or `sleep` and use them tomorrow. Fussy customers pay the most,
 but want dough that's hardly been handled. Delight them at the `market`, and they'll come back wanting

@@ -2,6 +2,7 @@
 import ./drawing
 import ./game { Action }
 import ./shapes { Shape, Spot, Turn }
+import ./sheet { Letter }
 
 pub type Command =
   | act(Action)
@@ -129,9 +130,9 @@ fn parse_amount(words: [Str], index: Int) -> Size? {
   amount
 }
 
-fn parse_cut(word: Str) -> Size {
+fn parse_cut(word: Str) -> Letter {
   if word.size != 1 or word[0] is not 'a'..='z' { fail Mistake.cut }
-  word[0] - 'a'
+  Letter(word[0] - 'a')
 }
 
 // The line that `parse` reads as this action. Every action that it can give has one.
@@ -149,7 +150,7 @@ pub fn spell(action: Action) -> Text {
     :apprentice(none) => "apprentice"
     :apprentice(some(shape)) => "apprentice {shape.name}"
     :lift(none) => "lift"
-    :lift(some(index)) => "lift {drawing.cut_name(index).lower_ascii()}"
+    :lift(some(letter)) => "lift {drawing.cut_name(letter).lower_ascii()}"
     :bake => "bake"
     :trash => "trash"
     :sleep => "sleep"

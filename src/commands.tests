@@ -7,7 +7,7 @@ expect parse("buy stars") == :act(:buy(:star))
 expect parse("roll") == :act(:roll(none))
 expect parse("reroll 20") == :act(:reroll(20))
 expect parse("blend 10 30") == :act(:blend(10, 30))
-expect parse("lift B") == :act(:lift(1))
+expect parse("lift B") == :act(:lift(Letter(1)))
 expect parse("undo") == :act(:lift(none))
 expect parse("apprentice") == :act(:apprentice(none))
 expect parse("fill stars") == :act(:apprentice(:star))

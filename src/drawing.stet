@@ -1,13 +1,13 @@
 // Sheets and cutters as character grids. A square is two characters wide, so that it looks square.
 import ./shapes { Bounds, Cut, Shape, Spot, Turn }
-import ./sheet { Sheet }
+import ./sheet { Letter, Sheet }
 
 const alphabet = "abcdefghijklmnopqrstuvwxyz"
 const turn_width = 12
 
 fn column_name(column: Int) -> Str { alphabet[column..column + 1] }
 
-pub fn cut_name(index: Int) -> Text { alphabet[index..index + 1].upper_ascii() }
+pub fn cut_name(letter: Letter) -> Text { alphabet[Int(letter)..Int(letter) + 1].upper_ascii() }
 
 // A cutter can stick out past the squares that have names.
 pub fn spot_name(spot: Spot) -> Text? {
@@ -32,7 +32,7 @@ pub fn sheet_lines(sheet: Sheet) -> List<Text> {
 
 fn square_mark(sheet: Sheet, spot: Spot) -> Text {
   if sheet.cuts.find_where(cut => cut.spots.has(spot)) is some(index) {
-    return cut_name(index).repeat(2)
+    return cut_name(sheet.letters[index]).repeat(2)
   }
 
   if sheet.outline.has(spot) { " ." } else { "  " }

@@ -8,6 +8,7 @@ import ./orders { carries_orders_over, first_orders, has_one_each, leavers, next
 import ./rolling { max_sheet_squares }
 import ./rules
 import ./shapes { Cut, Shape, Spot, Turn }
+import ./sheet { Letter }
 
 pub const season_weeks = 6
 pub const starting_cents = 2000
@@ -28,7 +29,7 @@ pub type Action =
   | blend(scraps: Size?, fresh: Size?)
   | stamp(Shape, Spot, Turn)
   | apprentice(only: Shape?)
-  | lift(Size?)
+  | lift(Letter?)
   | bake
   | trash
   | sleep
@@ -91,9 +92,10 @@ pub fn Game.act(edit self, action: Action) {
     identical(cuts_on(@kitchen.board), cuts + [Cut(shape, turn, spot)])
   }
 
-  claim if old @week <= 6 and action is :lift(index) { succeeds == ((index else 0) < cuts.size) }
-  claim if succeeds and action is :lift(index) {
-    identical(cuts_on(@kitchen.board), cuts.without(index else (cuts.size - 1)))
+  claim if old @week <= 6 and action is :lift(letter) {
+    place = rules.place_to_lift(letter, old @kitchen.board)
+    succeeds == (place is not none)
+      and if place is some(at) { identical(cuts_on(@kitchen.board), cuts.without(at)) }
   }
 
   // The apprentice only adds to the player's cuts.
@@ -137,7 +139,7 @@ pub fn Game.act(edit self, action: Action) {
     :blend(scraps, fresh) => @blend(scraps, fresh)
     :stamp(shape, spot, turn) => @stamp(shape, spot, turn)
     :apprentice(only) => @call_apprentice(only)
-    :lift(index) => @kitchen.lift(index)
+    :lift(letter) => @kitchen.lift(letter)
     :bake => @kitchen.bake()
     :trash => @kitchen.trash_scraps()
     :sleep => @sleep()

@@ -1,8 +1,9 @@
 // Everywhere that dough can be, and the only ways that it moves from one place to another.
 import ./dough { Dough, handling }
 import ./rolling { SheetSquares, max_sheet_squares }
+import ./rules
 import ./shapes { Cut, Shape }
-import ./sheet { Sheet }
+import ./sheet { Letter, Sheet }
 
 pub const batch_squares = 48
 
@@ -40,6 +41,10 @@ pub fn squares_on(board: Sheet?) -> Size { board?.outline.size else 0 }
 
 pub spec fn cuts_on(board: Sheet?) -> [Cut] {
   if board is some(sheet) { sheet.cuts } else { [] }
+}
+
+pub spec fn letters_on(board: Sheet?) -> [Letter] {
+  if board is some(sheet) { sheet.letters } else { [] }
 }
 
 // All the toughness in the kitchen, added up over its squares. Fresh dough has none.
@@ -124,21 +129,21 @@ pub fn Kitchen.stamp(edit self, cut: Cut) {
   sheet.stamp(cut)
 }
 
-// Lifts the cut at `index`, or else the latest.
-pub fn Kitchen.lift(edit self, index: Size?) {
-  spec cuts = cuts_on(old @board)
-  claim succeeds == ((index else 0) < cuts.size)
+// Lifts the cut with that letter, or else the latest.
+pub fn Kitchen.lift(edit self, letter: Letter?) {
+  spec place = rules.place_to_lift(letter, old @board)
+  claim succeeds == (place is not none)
   claim if fails { identical(self, old self) }
-  claim if succeeds {
-    identical(cuts_on(@board), cuts.without(index else (cuts.size - 1)))
+  claim if place is some(at) {
+    identical(cuts_on(@board), cuts_on(old @board).without(at))
+      and letters_on(@board) == letters_on(old @board).without(at)
   }
 
   claim @board?.toughness == (old @board)?.toughness and @bowl == old @bowl
 
   edit sheet = @board else fail Refusal.no_sheet
-  at = index else (sheet.cuts.size - 1)
-  if not (0 <= at < sheet.cuts.size) { fail Refusal.no_such_cut }
-  sheet.lift(at)
+  chosen = letter else sheet.letters.last() else fail Refusal.no_such_cut
+  sheet.lift(sheet.letters.find(chosen) else fail Refusal.no_such_cut)
 }
 
 // Bakes each cut, and puts what's left of the sheet in the scrap bowl.

@@ -2,6 +2,7 @@
 // game's code. It has no geometry or customers, so it's told what fitted and what the market paid.
 import ./game { Action, Game }
 import ./shapes { Cut, Shape, Spot, Turn }
+import ./sheet { Letter }
 
 data Model {
   week: Int = 1,
@@ -15,6 +16,7 @@ data Model {
   sheet: Int = 0,
   sheet_toughness: Int = 0,
   cuts: List<Shape> = [],
+  letters: List<Int> = [],
   rack: List<(Shape, Int)> = [],
   trashed: Int = 0,
 }
@@ -42,6 +44,7 @@ fn model_of(game: Game) -> Model {
     sheet: kitchen.board?.outline.size else 0,
     sheet_toughness: kitchen.board?.toughness else 0,
     cuts: kitchen.board.map(sheet => sheet.cuts.map(cut => cut.shape)) else [],
+    letters: kitchen.board.map(sheet => sheet.letters.map(letter => Int(letter))) else [],
     rack: kitchen.rack.map(cookie => (cookie.shape, Int(cookie.toughness))),
     trashed: kitchen.trashed,
   }
@@ -72,19 +75,21 @@ fn Model.act(edit self, action: Action, fits: Bool, seen: Model) -> Bool {
     }
     :stamp(shape, _, _) => {
       if not fits { return false }
-      @cuts.push(shape)
+      @add_cut(shape)
     }
     :apprentice(only) => {
       if not fits { return false }
       added = seen.cuts[@cuts.size..]
       expect not added.is_empty()
       expect added.all(shape => @cutters.has(shape) and (only else shape) == shape)
-      @cuts.extend(added)
+      for shape in added { @add_cut(shape) }
       @cents -= 25 * added.size
     }
-    :lift(index) => {
-      if (index else 0) >= @cuts.size { return false }
-      @cuts.remove(index else (@cuts.size - 1))
+    :lift(letter) => {
+      at = @letters.find_last_where(each => letter is none or letter == Letter(each))
+        else return false
+      @cuts.remove(at)
+      @letters.remove(at)
     }
     :bake => {
       if @sheet == 0 { return false }
@@ -113,6 +118,12 @@ fn Model.act(edit self, action: Action, fits: Bool, seen: Model) -> Bool {
   true
 }
 
+fn Model.add_cut(edit self, shape: Shape) {
+  free = List.filled_by(26, number => number).filter(number => not @letters.has(number))
+  @cuts.push(shape)
+  @letters.push(free[0])
+}
+
 fn Model.roll(edit self, scraps: Int, fresh: Int) -> Bool {
   if @hours == 0 or @sheet > 0 or scraps > @scraps or fresh > @fresh { return false }
   if not (4 <= scraps + fresh <= 64) { return false }
@@ -134,6 +145,7 @@ fn Model.bake(edit self) {
   @sheet = 0
   @sheet_toughness = 0
   @cuts = []
+  @letters = []
 }
 
 // Whether the stall has a cutter for this action that fits on the sheet.
@@ -183,7 +195,7 @@ fn actions_of(move: Move) -> List<Action> {
     :blend(scraps, fresh) => [:bake, :mix, :blend(scraps, fresh)]
     :stamp(shape, column, row, turn) => [:stamp(shape, Spot { column, row }, turn)]
     :apprentice(only) => [:apprentice(only)]
-    :lift(index) => [:lift(index)]
+    :lift(number) => [:lift(number.map(each => Letter(each)))]
     :week_end => [:bake, :sleep, :market]
   }
 }

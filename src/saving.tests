@@ -150,9 +150,8 @@ test "a loaded season replaces the one in play, and goes on being saved" {
 // The game wrote this file before a plain `blend` held scraps back, as it now would for these
 // rabbits.
 test "a plain blend in an earlier version's file takes the scraps that it took then" {
-  moves =
-    "Scraps and Sugar 1, seed 1\nbuy rabbit\nmix\nroll\nbake\nmix\nblend\nstamp rabbit c2 up\n"
-  Fs.files["seasons/ann.stall"] = copy "{moves}check 59dcdb16\n".bytes
+  moves = "buy rabbit\nmix\nroll\nbake\nmix\nblend\nstamp rabbit c2 up\n"
+  Fs.files["seasons/ann.stall"] = copy "Scraps and Sugar 1, seed 1\n{moves}check 59dcdb16\n".bytes
   var sitting = Session(2)
   expect say(edit sitting, "load ann").contains("56 of 64 squares are uncut.")
   expect say(edit sitting, "bake") == """
@@ -161,7 +160,33 @@ test "a plain blend in an earlier version's file takes the scraps that it took t
     [week 1, Friday, 0h left | $1.00 | fresh 0 | scraps 88 at toughness 2]
     """
 
-  expect file("ann") == "{moves}bake\ncheck eb886798\n"
+  expect file("ann") == "Scraps and Sugar 2, seed 1\n{moves}bake\ncheck 4ff6e55d\n"
+}
+
+// The game wrote this file when each lift moved the later cuts' letters up.
+test "an earlier version's file has the same cuts, lettered as if they had kept their letters" {
+  moves = "mix\nroll\napprentice\nlift a\nlift a\nlift c\nstamp square c1 up\nlift a\nlift"
+  saved = "Scraps and Sugar 1, seed 1\n{moves}\napprentice\nlift h\ncheck fe4b7f8f\n"
+  Fs.files["seasons/ann.stall"] = copy saved.bytes
+  var sitting = Session(2), resumed = Session(3)
+  answer = say(edit sitting, "load ann")
+  expect answer.lines()[1..8].map(line => line.first_bytes(20).trim_end()).join("\n") == """
+         a b c d e f g h
+      1     AAAA . .
+      2 CCCCAAAA . .DDDD
+      3 CCCCEEEEFFFFDDDD
+      4 GGGGEEEEFFFFHHHH
+      5 GGGGIIIIJJJJHHHH
+      6    .IIIIJJJJ . .
+    """
+
+  // The file stays as it is until the next move, and counts as saved.
+  expect say(edit sitting, "save ann").starts_with("Saved as ann")
+  expect say(edit sitting, "load ann").starts_with("Welcome back")
+  expect file("ann") == saved
+  expect not say(edit sitting, "lift d").contains("Couldn't")
+  _ = say(edit resumed, "load ann")
+  expect resumed == sitting
 }
 
 test "a load that's refused says why, and changes nothing" {

@@ -1,6 +1,6 @@
 // A season as text: a heading with its seed, each move as the player would type it, and a checksum.
 //
-//     Scraps and Sugar 1, seed 7
+//     Scraps and Sugar 2, seed 7
 //     mix
 //     roll 20
 //     check 0123abcd
@@ -11,9 +11,16 @@
 import crc
 import io
 import ./commands
+import ./game { Action, Game }
 import ./season { Season }
 
-const heading = "Scraps and Sugar 1, seed "
+// In a file that lifts by place, `lift b` means the second oldest cut that's on the sheet, whatever
+// its letter. Such a file is still read, and the next move rewrites it.
+table Version | heading: Str {
+  by_place    | "Scraps and Sugar 1, seed "
+  by_letter   | "Scraps and Sugar 2, seed "
+}
+
 const check_label = "check "
 
 // This is longer than any line that's written, so a huge file of anything else is never read whole.
@@ -21,31 +28,49 @@ const max_line_bytes = 64
 
 pub data Damaged {}
 
-pub fn encode(season: Season) -> Text {
-  var text = "{heading}{season.game.seed}\n"
-  for action in season.moves { text.add("{commands.spell(action)}\n") }
+pub fn encode(season: Season) -> Text { file_text(:by_letter, season.game.seed, season.moves) }
+
+fn file_text(version: Version, seed: u32, moves: [Action]) -> Text {
+  var text = "{version.heading}{seed}\n"
+  for action in moves { text.add("{commands.spell(action)}\n") }
   text + "{check_label}{crc.crc32(0, text).hex(8)}\n"
 }
 
-// Only accepts a file that is, byte for byte, what `encode` gives for the season in it.
-pub fn decode(file: io.File) -> Season {
-  season = replay(file.reader())
-  expected = encode(season)
+// Returns the season and the file's text. Only accepts a file that is, byte for byte, what its
+// version of the game writes for the season in it.
+pub fn decode(file: io.File) -> (Season, Text) {
+  (season, expected) = replay(file.reader())
   if file.read_all(max_bytes: expected.size) != expected.bytes { fail Damaged {} }
-  season
+  (season, expected)
 }
 
-fn replay(take input: io.Reader) -> Season {
-  first_line = next_line(edit input)
-  number = first_line.strip_prefix(heading)?.to_int() else fail Damaged {}
-  var season = Season(u32.of(number) else fail Damaged {})
+fn replay(take input: io.Reader) -> (Season, Text) {
+  (version, seed) = parse_heading(next_line(edit input)) else fail Damaged {}
+  var season = Season(seed), written = List<Action>()
   loop {
     line = next_line(edit input)
-    if line.starts_with(check_label) { return season }
+    if line.starts_with(check_label) { return (season, file_text(version, seed, written)) }
     command = commands.parse(line) catch _ { fail Damaged {} }
     :act(action) = command else fail Damaged {}
-    season.act(action) catch _ { fail Damaged {} }
+    meant = meaning(action, version, season.game) else fail Damaged {}
+    season.act(meant) catch _ { fail Damaged {} }
+    written.push(action)
   }
+}
+
+fn parse_heading(line: Str) -> (Version, u32)? {
+  version = try Version.all.first_where(each => line.starts_with(each.heading))
+  (version, try u32.of(try line.trim_prefix(version.heading).to_int()))
+}
+
+// The action that does today what this one did when it was written.
+fn meaning(action: Action, version: Version, game: Game) -> Action? {
+  if version is :by_place and action is :lift(some(place)) {
+    sheet = try game.kitchen.board
+    return :lift(try sheet.letters.get(Int(place)))
+  }
+
+  action
 }
 
 fn next_line(edit input: io.Reader) -> Text {

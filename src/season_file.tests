@@ -6,7 +6,7 @@ with Fs, Disk, FileInfo, FileControl = FakeDisk.new()
 fn read_back(contents: [u8]) -> Season? {
   Fs.files["season"] = copy contents
   file = io.open("season")
-  decode(file) catch _ { none }
+  decode(file).0 catch _ { none }
 }
 
 fn after_typing(seed: u32, lines: Str) -> Season {
@@ -41,11 +41,12 @@ const moves = """
   """
 
 // If this fails, then seasons that players have already saved no longer come back as they were.
-test "a season that the first version saved" {
-  saved = "Scraps and Sugar 1, seed 1\n{moves}\ncheck 43462399\n"
-  season = read_back(saved) else panic("it can be read")
+test "a season that either version saved" {
+  first = "Scraps and Sugar 1, seed 1\n{moves}\ncheck 43462399\n"
+  second = "Scraps and Sugar 2, seed 1\n{moves}\ncheck c4e9ada9\n"
+  season = read_back(each(first, second)) else panic("it can be read")
   expect season == after_typing(1, moves)
-  expect encode(season) == saved
+  expect encode(season) == second
   expect (screens.board(season.game) + [screens.status(season.game)]).join("\n") == """
          a b c d e f                    This sheet is melting (toughness 0).
       1        .                        20 of 20 squares are uncut.
@@ -64,12 +65,12 @@ test "a season with no moves comes back, whatever its seed" {
 }
 
 test "a file that's cut short anywhere is refused" {
-  saved = encode(after_typing(1, moves))
+  saved = file_text(each(Version.all), 1, after_typing(1, moves).moves)
   for size in 0..saved.size { expect read_back(saved[..size]) is none }
 }
 
 test "a file with any one bit changed is refused" {
-  saved = encode(after_typing(1, "mix\nroll 20\nsquare c2\nlift"))
+  saved = file_text(each(Version.all), 1, after_typing(1, "mix\nroll 20\nsquare c2\nlift").moves)
   for at in 0..saved.size {
     for bit in 0..8 {
       var altered = copy saved.bytes
@@ -91,12 +92,14 @@ test "a file that's been edited is refused, even if its moves could be played" {
     saved.replace("mix\n", "mix\nmix\n"),
     saved.replace("mix\nbuy star", "buy star\nmix"),
     saved.replace("seed 1", "seed 01"),
+    saved.replace("Sugar 2", "Sugar 1"),
   )
 
   expect read_back(edited) is none
 }
 
 test "a right checksum doesn't let a file break the rules" {
+  heading = each(Version.all).heading
   start = "{heading}1\nmix\nroll\n"
   expect read_back(forged(start + "stamp square c2 up\n")) is not none
   cheat: Text = each(
@@ -104,6 +107,8 @@ test "a right checksum doesn't let a file break the rules" {
     "stamp square z99 up",
     "stamp square a9223372036854775807 up",
     "stamp swan c2 up",
+    "stamp square c2 up\nlift b",
+    "bake\nlift a",
     "buy swan\nbuy rabbit",
     "bake\nmix\nmix\nmix",
     "bake\n" + "sleep\nmarket\n".repeat(6) + "mix",
@@ -116,6 +121,7 @@ test "a right checksum doesn't let a file break the rules" {
 }
 
 test "no bytes crash the reader" (junk: List<u8>, line: Text) {
+  heading = each(Version.all).heading
   expect read_back(junk) is none
   expect read_back(concat(["{heading}1\nmix\nroll\n", junk])) is none
   _ = read_back(forged("{heading}1\nmix\nroll\n{line}\n"))

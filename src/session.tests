@@ -45,7 +45,7 @@ fn check_drawing(stall: Game) {
   var squares = picture.count(".")
   for index, cut in sheet.cuts {
     area = cut.shape.picture.count("#")
-    expect picture.count(drawing.cut_name(index)) == 2 * area
+    expect picture.count(drawing.cut_name(sheet.letters[index])) == 2 * area
     squares += area
   }
 

@@ -3,10 +3,15 @@
 import ./dough { Dough }
 import ./shapes { Cut, Spot }
 
+// What a cut is called, counting from 0 for A. It says nothing about the cut's place in `cuts`.
+pub type Letter = distinct Int where 0 <= Int(it)
+
+// The cuts are oldest first, and `letters` has the letter of each.
 pub type Sheet {
   pub readonly outline: Set<Spot>,
   pub readonly uncut: Set<Spot>,
   pub readonly cuts: List<Cut>,
+  pub readonly letters: List<Letter>,
   pub readonly toughness: Size,
 }
   // No cut hangs off the sheet.
@@ -25,13 +30,19 @@ pub type Sheet {
   claim every spot in @uncut { @outline.has(spot) }
   claim @uncut.size + @cuts.sum(cut => cut.spots.size) == @outline.size
 
+  // Each cut has a letter of its own.
+  claim @letters.size == @cuts.size
+  claim every i in 0..@letters.size {
+    every j in 0..i { @letters[i] != @letters[j] }
+  }
+
 pub type Misfit = hangs_off(Spot) | overlaps(Spot)
 
 pub fn Sheet.new(take outline: Set<Spot>, toughness: Size) -> Sheet {
   claim result.outline.size == (old outline).size and result.toughness == toughness
   claim result.cuts.is_empty()
 
-  Sheet { outline, uncut: outline, cuts: [], toughness }
+  Sheet { outline, uncut: outline, cuts: [], letters: [], toughness }
 }
 
 pub fn Sheet.fits(self, cut: Cut) -> Bool { @uncut.has_all(cut.spots) }
@@ -48,6 +59,13 @@ pub fn Sheet.stamp(edit self, cut: Cut) {
 
   remove_spots(edit @uncut, cut.spots)
   @cuts.push(cut)
+  @letters.push(first_free(@letters))
+}
+
+fn first_free(taken: [Letter]) -> Letter {
+  var number = 0
+  while taken.has(Letter(number)) { number += 1 }
+  Letter(number)
 }
 
 // This is `remove_all`, with a claim that says how many spots are left.
@@ -76,6 +94,7 @@ pub fn Sheet.lift(edit self, index: Size) {
   claim identical(@outline, old @outline) and @toughness == old @toughness
 
   cut = @cuts.remove(index)
+  @letters.remove(index)
   @uncut.add_all(cut.spots)
 }
 

@@ -52,13 +52,12 @@ pub fn load(name: Name) -> (Season, Slot) {
   claim if succeeds { result.1.name == name }
 
   found = read_season(path_of(name)) catch _ { fail LoadFailure.unreadable }
-  season = found else fail LoadFailure.no_such_season
-  contents = season_file.encode(season)
+  (season, contents) = found else fail LoadFailure.no_such_season
   (season, Slot { name, contents })
 }
 
 // Returns none if nothing has that name.
-fn read_season(path: Path) -> Season? {
+fn read_season(path: Path) -> (Season, Text)? {
   if io.exists(path) { season_file.decode(open_plain_file(path)) } else { none }
 }
 
