@@ -1270,3 +1270,228 @@ test "the apprentice's cuts take the free letters" with scenarios {
     )
   })
 }
+
+test "a loaded season shows the letters that it had" with scenarios {
+  scenarios.run(main.main, autostart: false, () => {
+    check(
+      1,
+      "mix\nroll\nfill\nlift a\nsave ann\nlift c\nsquare c1\nquit\n",
+      """
+        You mix 48 squares of fresh dough.
+        [week 1, Friday, 3h left | $15.00 | fresh 48 | scraps 0]
+
+             a b c d e f g h                This sheet is melting (toughness 0).
+          1      . . . .                    48 of 48 squares are uncut.
+          2  . . . . . . . .                Still wanted:
+          3  . . . . . . . .                  2 rabbits, melting
+          4  . . . . . . . .                  4 stars, tender or better
+          5  . . . . . . . .                  4 squares, chewy or better
+          6    . . . . . . .
+          7      . . . . .
+        [week 1, Friday, 2h left | $15.00 | fresh 0 | scraps 0]
+
+        Your apprentice squeezes in 10 squares, for $2.50.
+             a b c d e f g h                This sheet is melting (toughness 0).
+          1     AAAABBBB                    8 of 48 squares are uncut.
+          2 CCCCAAAABBBBDDDD                Cut: 10 squares
+          3 CCCCEEEEFFFFDDDD                Still wanted:
+          4 GGGGEEEEFFFFHHHH                  2 rabbits, melting
+          5 GGGGIIIIJJJJHHHH                  4 stars, tender or better
+          6    .IIIIJJJJ . .
+          7      . . . . .
+        [week 1, Friday, 2h left | $12.50 | fresh 0 | scraps 0]
+
+             a b c d e f g h                This sheet is melting (toughness 0).
+          1      . .BBBB                    12 of 48 squares are uncut.
+          2 CCCC . .BBBBDDDD                Cut: 9 squares
+          3 CCCCEEEEFFFFDDDD                Still wanted:
+          4 GGGGEEEEFFFFHHHH                  2 rabbits, melting
+          5 GGGGIIIIJJJJHHHH                  4 stars, tender or better
+          6    .IIIIJJJJ . .
+          7      . . . . .
+        [week 1, Friday, 2h left | $12.50 | fresh 0 | scraps 0]
+
+        Saved as ann (seed 1). Every move is kept from now on.
+        [week 1, Friday, 2h left | $12.50 | fresh 0 | scraps 0]
+
+             a b c d e f g h                This sheet is melting (toughness 0).
+          1      . .BBBB                    16 of 48 squares are uncut.
+          2  . . . .BBBBDDDD                Cut: 8 squares
+          3  . .EEEEFFFFDDDD                Still wanted:
+          4 GGGGEEEEFFFFHHHH                  2 rabbits, melting
+          5 GGGGIIIIJJJJHHHH                  4 stars, tender or better
+          6    .IIIIJJJJ . .
+          7      . . . . .
+        [week 1, Friday, 2h left | $12.50 | fresh 0 | scraps 0]
+
+             a b c d e f g h                This sheet is melting (toughness 0).
+          1     AAAABBBB                    12 of 48 squares are uncut.
+          2  . .AAAABBBBDDDD                Cut: 9 squares
+          3  . .EEEEFFFFDDDD                Still wanted:
+          4 GGGGEEEEFFFFHHHH                  2 rabbits, melting
+          5 GGGGIIIIJJJJHHHH                  4 stars, tender or better
+          6    .IIIIJJJJ . .
+          7      . . . . .
+        [week 1, Friday, 2h left | $12.50 | fresh 0 | scraps 0]
+
+        You hang up your apron with $12.50.
+        """,
+    )
+
+    check(
+      2,
+      "load ann\nlift c\nundo\nlift d\nquit\n",
+      """
+        Welcome back to ann (seed 1).
+             a b c d e f g h                This sheet is melting (toughness 0).
+          1     AAAABBBB                    12 of 48 squares are uncut.
+          2  . .AAAABBBBDDDD                Cut: 9 squares
+          3  . .EEEEFFFFDDDD                Still wanted:
+          4 GGGGEEEEFFFFHHHH                  2 rabbits, melting
+          5 GGGGIIIIJJJJHHHH                  4 stars, tender or better
+          6    .IIIIJJJJ . .
+          7      . . . . .
+        Of 48 squares mixed: 0 in cookies, 0 in the bowl, 0 in the trash, 48 still to use.
+        Orders for week 1 of 6:
+          Madame Odile     2 rabbits, melting           $3.92 each  needs a cutter
+          Reverend Pike    4 stars, tender or better    $2.04 each  needs a cutter
+          The school       4 squares, chewy or better   $0.60 each  4 ready
+        Spare: 5 squares
+        [week 1, Friday, 2h left | $12.50 | fresh 0 | scraps 0]
+
+        There's no such cut to lift.
+
+             a b c d e f g h                This sheet is melting (toughness 0).
+          1      . .BBBB                    16 of 48 squares are uncut.
+          2  . . . .BBBBDDDD                Cut: 8 squares
+          3  . .EEEEFFFFDDDD                Still wanted:
+          4 GGGGEEEEFFFFHHHH                  2 rabbits, melting
+          5 GGGGIIIIJJJJHHHH                  4 stars, tender or better
+          6    .IIIIJJJJ . .
+          7      . . . . .
+        [week 1, Friday, 2h left | $12.50 | fresh 0 | scraps 0]
+
+             a b c d e f g h                This sheet is melting (toughness 0).
+          1      . .BBBB                    20 of 48 squares are uncut.
+          2  . . . .BBBB . .                Cut: 7 squares
+          3  . .EEEEFFFF . .                Still wanted:
+          4 GGGGEEEEFFFFHHHH                  2 rabbits, melting
+          5 GGGGIIIIJJJJHHHH                  4 stars, tender or better
+          6    .IIIIJJJJ . .
+          7      . . . . .
+        [week 1, Friday, 2h left | $12.50 | fresh 0 | scraps 0]
+
+        You hang up your apron with $12.50.
+        """,
+    )
+  })
+}
+
+test "a season from before cuts kept their letters loads with the same cuts" with scenarios {
+  scenarios.run(main.main, autostart: false, () => {
+    write_file(
+      "seasons/old.stall",
+      "Scraps and Sugar 1, seed 1\nmix\nroll\napprentice\nlift a\nlift b\ncheck c2ce1101\n",
+    )
+    check(
+      3,
+      "load old\nlift b\nlift e\nload old\nquit\n",
+      """
+        Welcome back to old (seed 1).
+             a b c d e f g h                This sheet is melting (toughness 0).
+          1      . .BBBB                    16 of 48 squares are uncut.
+          2  . . . .BBBBDDDD                Cut: 8 squares
+          3  . .EEEEFFFFDDDD                Still wanted:
+          4 GGGGEEEEFFFFHHHH                  2 rabbits, melting
+          5 GGGGIIIIJJJJHHHH                  4 stars, tender or better
+          6    .IIIIJJJJ . .
+          7      . . . . .
+        Of 48 squares mixed: 0 in cookies, 0 in the bowl, 0 in the trash, 48 still to use.
+        Orders for week 1 of 6:
+          Madame Odile     2 rabbits, melting           $3.92 each  needs a cutter
+          Reverend Pike    4 stars, tender or better    $2.04 each  needs a cutter
+          The school       4 squares, chewy or better   $0.60 each  4 ready
+        Spare: 4 squares
+        [week 1, Friday, 2h left | $12.50 | fresh 0 | scraps 0]
+
+             a b c d e f g h                This sheet is melting (toughness 0).
+          1      . . . .                    20 of 48 squares are uncut.
+          2  . . . . . .DDDD                Cut: 7 squares
+          3  . .EEEEFFFFDDDD                Still wanted:
+          4 GGGGEEEEFFFFHHHH                  2 rabbits, melting
+          5 GGGGIIIIJJJJHHHH                  4 stars, tender or better
+          6    .IIIIJJJJ . .
+          7      . . . . .
+        [week 1, Friday, 2h left | $12.50 | fresh 0 | scraps 0]
+
+             a b c d e f g h                This sheet is melting (toughness 0).
+          1      . . . .                    24 of 48 squares are uncut.
+          2  . . . . . .DDDD                Cut: 6 squares
+          3  . . . .FFFFDDDD                Still wanted:
+          4 GGGG . .FFFFHHHH                  2 rabbits, melting
+          5 GGGGIIIIJJJJHHHH                  4 stars, tender or better
+          6    .IIIIJJJJ . .
+          7      . . . . .
+        [week 1, Friday, 2h left | $12.50 | fresh 0 | scraps 0]
+
+        Welcome back to old (seed 1).
+             a b c d e f g h                This sheet is melting (toughness 0).
+          1      . . . .                    24 of 48 squares are uncut.
+          2  . . . . . .DDDD                Cut: 6 squares
+          3  . . . .FFFFDDDD                Still wanted:
+          4 GGGG . .FFFFHHHH                  2 rabbits, melting
+          5 GGGGIIIIJJJJHHHH                  4 stars, tender or better
+          6    .IIIIJJJJ . .
+          7      . . . . .
+        Of 48 squares mixed: 0 in cookies, 0 in the bowl, 0 in the trash, 48 still to use.
+        Orders for week 1 of 6:
+          Madame Odile     2 rabbits, melting           $3.92 each  needs a cutter
+          Reverend Pike    4 stars, tender or better    $2.04 each  needs a cutter
+          The school       4 squares, chewy or better   $0.60 each  4 ready
+        Spare: 2 squares
+        [week 1, Friday, 2h left | $12.50 | fresh 0 | scraps 0]
+
+        You hang up your apron with $12.50.
+        """,
+    )
+  })
+}
+
+test "load and quit say nothing more while the saved copy is good" with scenarios {
+  scenarios.run(main.main, autostart: false, () => {
+    check(
+      1,
+      "save bob\nsave ann\nmix\nload bob\nload ann\nquit\n",
+      """
+        Saved as bob (seed 1). Every move is kept from now on.
+        [week 1, Friday, 4h left | $20.00 | fresh 0 | scraps 0]
+
+        Saved as ann (seed 1). Every move is kept from now on.
+        [week 1, Friday, 4h left | $20.00 | fresh 0 | scraps 0]
+
+        You mix 48 squares of fresh dough.
+        [week 1, Friday, 3h left | $15.00 | fresh 48 | scraps 0]
+
+        Welcome back to bob (seed 1).
+        The board is empty.
+        Of 0 squares mixed: 0 in cookies, 0 in the bowl, 0 in the trash.
+        Orders for week 1 of 6:
+          Madame Odile     2 rabbits, melting           $3.92 each  needs a cutter
+          Reverend Pike    4 stars, tender or better    $2.04 each  needs a cutter
+          The school       4 squares, chewy or better   $0.60 each  0 ready
+        [week 1, Friday, 4h left | $20.00 | fresh 0 | scraps 0]
+
+        Welcome back to ann (seed 1).
+        The board is empty.
+        Of 48 squares mixed: 0 in cookies, 0 in the bowl, 0 in the trash, 48 still to use.
+        Orders for week 1 of 6:
+          Madame Odile     2 rabbits, melting           $3.92 each  needs a cutter
+          Reverend Pike    4 stars, tender or better    $2.04 each  needs a cutter
+          The school       4 squares, chewy or better   $0.60 each  0 ready
+        [week 1, Friday, 3h left | $15.00 | fresh 48 | scraps 0]
+
+        You hang up your apron with $15.00.
+        """,
+    )
+  })
+}
