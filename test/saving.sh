@@ -83,3 +83,17 @@ lift' | head -n 20000
 } | "$PROGRAM" --seed 1 | tail > out
 echo 'load long' | "$PROGRAM" > out
 expect_text '44 of 48 squares are uncut.'
+
+# While the folder is locked, a save gives up, and can be tried again.
+start_game 2> errors
+exec 4< seasons
+flock 4
+printf 'mix\nsave bob\n' >&3
+wait_for_text "Couldn't save bob."
+test ! -e seasons/bob.stall
+exec 4<&-
+echo 'save bob' >&3
+exec 3>&-
+wait "$game"
+expect_text 'Saved as bob'
+test ! -s errors
