@@ -1,4 +1,5 @@
 // Answers each line that the player types.
+import io
 import ./blending { Holdback }
 import ./commands { Name }
 import ./drawing
@@ -50,6 +51,12 @@ pub fn Session.respond(edit self, line: Str) -> Reply {
   claim before shelf.create(name, _) {
     last commands.parse returned command and command == :save(name)
   }
+
+  // Only these calls wait for another game, and none of them for more than five seconds.
+  claim never uses Timer.sleep except [io.lock, io.save_new, io.update]
+  claim before io.lock(_, wait, _) { wait <= 5s }
+  claim before io.save_new(_, _, wait) { wait <= 5s }
+  claim before io.update(_, _, wait, _) { wait <= 5s }
 
   was_warned = replace(edit @was_warned, false)
   command = commands.parse(line) catch mistake { return Reply { lines: [mistake.message] } }
