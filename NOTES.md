@@ -25,6 +25,7 @@ None.
 13. Neither `load` nor `quit` drops a move that's saved nowhere, unless I've been warned.
 14. A cut keeps its letter for as long as it's on the sheet, and `lift` with a letter lifts just the cut that's
     drawn with it.
+15. No command waits more than five seconds for another game.
 
 ## Other rules
 - A batch is 48 squares and costs $5. A sheet takes 4 to 64 squares, and is an oval that varies by seed.
@@ -71,7 +72,9 @@ None.
   and the season loses its name.
 - If the sixth market can't be written, the game stays open, with a status line like `[finished with $20.00]`,
   until that season is saved or the player quits.
-- A game waits its turn while another is in the middle of writing.
+- A `save` under a new name waits its turn while another game is saving one, or the folder is locked, and says
+  `Couldn't save NAME.` after five seconds, even if the name is taken. A move only waits for a game that's
+  writing the same season. Nothing else waits.
 - In a named season with moves, `quit` and `load` first check that its file would load with the same seed and
   begin with all of those moves. If not, the file is left alone, the season loses its name, and the answer is
   `The saved copy of NAME has gone or changed.` and then that of any unsaved season. `load` checks the name

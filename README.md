@@ -59,6 +59,9 @@ and can save under a new name. With unsaved moves, `load` is refused and `quit` 
 Before `quit` or `load` lets go of a named season, it makes sure that the file would still give back every
 one of your moves. If it wouldn't, you're told, and the season counts as unsaved.
 
+While another game is in the middle of saving, a command waits its turn for five seconds, and then gives
+up. `save` then changes nothing, so you can try again. A move stands, like any other that can't be written.
+
 Each season is the file `seasons/NAME.stall` under the working folder, which is the only folder that the
 game may access. It holds the seed, your moves and a checksum, and loading plays the moves again. A blend
 comes back with the scraps that it took at the time, even from before a plain `blend` held any back.

@@ -7,6 +7,9 @@ import ./season_file
 const folder: Path = "seasons"
 const extension = ".stall"
 
+// How long a command waits for other games, in all.
+const max_wait = 5s
+
 // A season's file, and what this game last saw in it.
 pub type Slot { pub readonly name: Name, contents: Text }
 
@@ -34,9 +37,11 @@ pub fn create(name: Name, season: Season) -> Slot {
 fn Slot.save_if_free(self) -> Bool {
   path = path_of(@name)
   io.make_folders(folder)
-  _lock = io.lock("{folder}/")
+  deadline = Clock.monotonic() + max_wait
+  _lock = io.lock("{folder}/", wait: max_wait)
   if io.exists(path) { return false }
-  io.save_new(path, @contents) catch e {
+  time_left = (deadline - Clock.monotonic()).clamp(0s, max_wait)
+  io.save_new(path, @contents, wait: time_left) catch e {
     if e.reason is :exists { return false }
 
     // A disk can fail after the file has its name. The lock says that no other game made it.
@@ -77,7 +82,7 @@ pub fn Slot.write(edit self, season: Season) {
   }
 
   contents = season_file.encode(season)
-  io.update(path_of(@name), max_bytes: contents.size, found => {
+  io.update(path_of(@name), max_bytes: contents.size, wait: max_wait, found => {
     if found != @contents.bytes { fail io.error(path_of(@name), :changed) }
     copy contents.bytes
   })
