@@ -71,8 +71,10 @@ These hold for every action, in any game. Most are claims on `Game.act`, with th
 
 **Cuts**
 - No two cuts share a square, and none hangs off the sheet, whether you or the apprentice placed them.
-- A cutter that you own is stamped whenever it fits, and `lift` lifts the cut that you name. The
-  apprentice never moves or removes a cut of yours.
+- A cutter that you own is stamped whenever it fits. The apprentice never moves or removes a cut of yours.
+- Each cut has a letter of its own, and keeps it until it's lifted or baked. A new cut takes the first letter
+  that's free. `lift` lifts just the cut with the letter that you name, or else the latest, and is refused
+  if there's none. That the sheet is drawn with those letters is only tested.
 
 **Dough**
 - Every square that's mixed is fresh dough, on the board, in a cookie, in the scrap bowl or in the trash.

@@ -2,13 +2,13 @@
 import random
 import ./apprentice
 import ./customers { Customer, Order }
-import ./kitchen { Kitchen, cuts_on }
+import ./kitchen { Kitchen, cuts_on, letters_on }
 import ./market { Market }
 import ./orders { carries_orders_over, first_orders, has_one_each, leavers, next_orders }
 import ./rolling { max_sheet_squares }
 import ./rules
 import ./shapes { Cut, Shape, Spot, Turn }
-import ./sheet { Letter }
+import ./sheet { Letter, adds_letters }
 
 pub const season_weeks = 6
 pub const starting_cents = 2000
@@ -96,6 +96,15 @@ pub fn Game.act(edit self, action: Action) {
     place = rules.place_to_lift(letter, old @kitchen.board)
     succeeds == (place is not none)
       and if place is some(at) { identical(cuts_on(@kitchen.board), cuts.without(at)) }
+  }
+
+  // A cut keeps its letter until it's lifted or baked, and a new one takes the first that's free.
+  claim if succeeds {
+    rules.keeps_letters(action, old @kitchen.board, @kitchen.board)
+  }
+
+  claim if action is not :lift(_) | :bake {
+    adds_letters(letters_on(old @kitchen.board), letters_on(@kitchen.board))
   }
 
   // The apprentice only adds to the player's cuts.
@@ -212,6 +221,7 @@ fn Game.call_apprentice(edit self, only: Shape?) {
   if cuts.is_empty() { fail Refusal.no_gap }
   for at, cut in cuts {
     invariant identical(cuts_on(@kitchen.board), cuts_on(old @kitchen.board) + cuts[..at])
+    invariant adds_letters(letters_on(old @kitchen.board), letters_on(@kitchen.board))
 
     @kitchen.stamp(cut) catch _ { panic("the plan was tried on a copy of this sheet") }
   }

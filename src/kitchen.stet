@@ -3,7 +3,7 @@ import ./dough { Dough, handling }
 import ./rolling { SheetSquares, max_sheet_squares }
 import ./rules
 import ./shapes { Cut, Shape }
-import ./sheet { Letter, Sheet }
+import ./sheet { Letter, Sheet, adds_letters }
 
 pub const batch_squares = 48
 
@@ -123,6 +123,7 @@ pub fn Kitchen.stamp(edit self, cut: Cut) {
   claim succeeds == (old @board is some(sheet) and sheet.fits(cut))
   claim if fails { identical(self, old self) }
   claim if succeeds { identical(cuts_on(@board), cuts_on(old @board) + [cut]) }
+  claim adds_letters(letters_on(old @board), letters_on(@board))
   claim @board?.toughness == (old @board)?.toughness and @bowl == old @bowl
 
   edit sheet = @board else fail Refusal.no_sheet

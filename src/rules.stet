@@ -20,6 +20,21 @@ pub spec fn place_to_lift(letter: Letter?, board: Sheet?) -> Int? {
   if cuts_on(board).is_empty() { none } else { cuts_on(board).size - 1 }
 }
 
+// A letter goes on naming the same cut, unless that very cut is lifted or the sheet is baked.
+pub spec fn keeps_letters(action: Action, before: Sheet?, after: Sheet?) -> Bool {
+  letters = letters_on(before)
+  action is :bake or every at, letter in letters {
+    is_lifted = action is :lift(named) and (named else letters[letters.size - 1]) == letter
+    if is_lifted {
+      not letters_on(after).has(letter)
+    } else {
+      any now, same in letters_on(after) {
+        same == letter and identical(cuts_on(after)[now], cuts_on(before)[at])
+      }
+    }
+  }
+}
+
 // Only mixing makes dough, and it only leaves the kitchen by the trash or the market. A Kitchen's
 // own claim says that the rest is still there.
 pub spec fn keeps_dough(action: Action, before: Kitchen, after: Kitchen) -> Bool {

@@ -36,6 +36,18 @@ pub type Sheet {
     every j in 0..i { @letters[i] != @letters[j] }
   }
 
+// The letters that were there are as they were, and each new one was the first that was free.
+pub spec fn adds_letters(before: [Letter], after: [Letter]) -> Bool {
+  before.is_prefix_of(after)
+    and every at in before.size..after.size { is_first_free(after[at], after[..at]) }
+}
+
+spec fn is_first_free(letter: Letter, taken: [Letter]) -> Bool {
+  not taken.has(letter) and every earlier: Letter {
+    if Int(earlier) < Int(letter) { taken.has(earlier) }
+  }
+}
+
 pub type Misfit = hangs_off(Spot) | overlaps(Spot)
 
 pub fn Sheet.new(take outline: Set<Spot>, toughness: Size) -> Sheet {
@@ -50,6 +62,7 @@ pub fn Sheet.fits(self, cut: Cut) -> Bool { @uncut.has_all(cut.spots) }
 pub fn Sheet.stamp(edit self, cut: Cut) {
   claim succeeds == (old self).fits(cut)
   claim if succeeds { identical(@cuts, old @cuts + [cut]) } else { identical(self, old self) }
+  claim if succeeds { adds_letters(old @letters, @letters) }
   claim identical(@outline, old @outline) and @toughness == old @toughness
 
   for spot in cut.spots {
@@ -63,8 +76,17 @@ pub fn Sheet.stamp(edit self, cut: Cut) {
 }
 
 fn first_free(taken: [Letter]) -> Letter {
+  claim is_first_free(result, taken)
+
   var number = 0
-  while taken.has(Letter(number)) { number += 1 }
+  while taken.has(Letter(number)) {
+    invariant every earlier: Letter {
+      if Int(earlier) < number { taken.has(earlier) }
+    }
+
+    number += 1
+  }
+
   Letter(number)
 }
 
@@ -90,7 +112,7 @@ fn remove_spots(edit spots: Set<Spot>, removed: Set<Spot>) {
 // Smooths a cut over, so that its squares can be cut again.
 pub fn Sheet.lift(edit self, index: Size) {
   require index < @cuts.size
-  claim identical(@cuts, (old @cuts).without(index))
+  claim identical(@cuts, (old @cuts).without(index)) and @letters == (old @letters).without(index)
   claim identical(@outline, old @outline) and @toughness == old @toughness
 
   cut = @cuts.remove(index)
