@@ -79,14 +79,7 @@ fn first_free(taken: [Letter]) -> Letter {
   claim is_first_free(result, taken)
 
   var number = 0
-  while taken.has(Letter(number)) {
-    invariant every earlier: Letter {
-      if Int(earlier) < number { taken.has(earlier) }
-    }
-
-    number += 1
-  }
-
+  while taken.has(Letter(number)) { number += 1 }
   Letter(number)
 }
 
