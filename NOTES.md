@@ -31,7 +31,8 @@ None.
 - A batch is 48 squares and costs $5. A sheet takes 4 to 64 squares, and is an oval that varies by seed.
 - Fresh dough has toughness 0. A reroll adds 10 to the scraps before any blending, and a night adds 3.
   Fresh dough and baked cookies keep overnight unchanged.
-- A blend, or scraps that meet in the bowl, share their toughness by weight, rounded up.
+- A blend, or scraps that meet in the bowl, share their toughness by weight, rounded up, even though that
+  softens the tougher part.
 - Dough is melting below toughness 3, tender below 10, chewy below 20, and then tough.
 - The usual blend leaves room for up to one batch of fresh dough, takes the scraps that fit beside it, and
   tops the sheet up with any more fresh dough.

@@ -64,7 +64,8 @@ up. `save` then changes nothing, so you can try again. A move stands, like any o
 
 Each season is the file `seasons/NAME.stall` under the working folder, which is the only folder that the
 game may access. It holds the seed, your moves and a checksum, and loading plays the moves again. A blend
-comes back with the scraps that it took at the time, even from before a plain `blend` held any back.
+comes back with the scraps that it took at the time, even from before a plain `blend` held any back. A season
+from before cuts kept their letters comes back with the same cuts, lettered as though they always had.
 
 ## What's proved
 These hold for every action, in any game. Most are claims on `Game.act`, with their terms in src/rules.stet.
@@ -123,6 +124,8 @@ These hold for every action, in any game. Most are claims on `Game.act`, with th
 - `load` and `quit` only let go of your moves if a saved season has just been read that has your seed and
   begins with all of them, or if the last line was answered with the warning to quit again. That they don't
   warn you needlessly is only tested.
+- Each library call that waits for another game is given five seconds at most. That it keeps to them, and that
+  a save's two waits come to five seconds in all, are only tested.
 
 ### Where the proofs stop
 - They start from an action, and end at the state of the game. Reading a command and printing the
@@ -156,7 +159,11 @@ catches damage and hand edits. Somebody who works it out again can write any sea
   loses a move without saying so. The built game is also tried with a kill, pipes, links and 50 GB files.
 - Files are removed, damaged, replaced and played on in generated ways, and `quit` and `load` have to warn just
   when a move would be lost (src/leaving.tests).
-- Examples cover the answers to `blend`, `save`, `load`, `seasons` and `quit`, word for word.
+- In generated games, each letter is followed from one drawing of the sheet to the next, through lifts and
+  loads (src/letters.tests). Files from before cuts kept their letters are covered by examples.
+- With another game stuck at each of its file operations, every command is answered within five seconds, and
+  with no other message (src/waiting.tests).
+- Examples cover the answers to `blend`, `lift`, `save`, `load`, `seasons` and `quit`, word for word.
 - Examples cover the squares that each cutter covers, reading commands, prices, who is served first, how
   far a delighted customer's order grows, when a newcomer arrives and what they order, the forecast, what
   the apprentice cuts first, the prizes and the main screens. The wording of the rest isn't checked.

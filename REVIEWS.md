@@ -60,3 +60,7 @@ The first review's two questions are still open. These follow NOTES.md as it's w
    `lift b`. That lifts the cuts that were first drawn as A and C, because the later letters all move up. The sheet is
    redrawn in between, but a player who types ahead lifts the wrong cut, and `undo` then lifts yet another.
    Stamping it again is free.
+
+## The owner's answers
+All four questions above are settled, and NOTES.md has the rules. The answer to each is yes: `quit` and `load` check
+the file, the bowl may soften tough scraps, `save` gives up after five seconds, and cuts keep their letters.

@@ -37,7 +37,7 @@ pub fn Session.respond(edit self, line: Str) -> Reply {
   }
 
   // No move is dropped unless a file has just given it back, or the last line brought a warning.
-  // A move or a save only ends the game once it has written the finished season.
+  // A move or a save can end the game too, when the season is finished.
   claim identical(@season, old @season) or Session.act called or is_safe_to_drop(old @season)
   claim if result.is_last {
     Session.act called or Session.save called or is_safe_to_drop(old @season) or old @was_warned
