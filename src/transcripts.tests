@@ -1,6 +1,56 @@
-// Whole sittings, word for word, through the real main on a simulated machine.
+// Whole sittings, word for word, through the real main on a simulated machine. Each file in
+// test/transcripts is one case, on a disk of its own. Its lines are what the game prints after its
+// opening, apart from these:
+//
+//     # a comment         at the top, says what the case shows
+//     + seasons/a.stall   at the top, makes a file
+//     | mix               adds a line to that file
+//     $ scraps --seed 1   starts the game
+//     > mix               is typed
+//     = star-cutter       stands for test/answers/star-cutter.txt
+//
+// An answer of several lines that comes up more than once is kept in test/answers.
 import server/scenarios { CommandResult, run_command, write_file }
 import ./main
+
+const transcripts: [(Str, Str)] = embed "../test/transcripts/"
+const shared_answers: [(Str, Str)] = embed "../test/answers/"
+
+fn named(files: [(Str, Str)], name: Str) -> Text {
+  (_, text) = files.first_where(file => file.0 == name) else panic("there's no {name}")
+  text
+}
+
+fn write_files(top: Str) {
+  for file in top.split_text("\n+ ").list()[1..] {
+    lines = file.trim_end().lines()
+    write_file(lines[0], lines[1..].map(line => "{line.trim_prefix("| ")}\n").join(""))
+  }
+}
+
+fn check_sitting(sitting: Str) {
+  lines = sitting.lines()
+  var input = "", output = named(shared_answers, "opening.txt") + "\n"
+  for line in lines[1..] {
+    match line.cut(' ') {
+      (">", typed) => input.add("{typed else ""}\n")
+      ("=", some(name)) => output.add(named(shared_answers, "{name}.txt"))
+      else => output.add("{line}\n")
+    }
+  }
+
+  expect run_command(lines[0], input: input) == CommandResult { stdout: "{output.trim_end()}\n\n" }
+}
+
+test "the game answers as each transcript says" with scenarios {
+  name = each(transcripts.map(file => file.0))
+  parts = named(transcripts, name).split_text("\n$ scraps ").map(part => copy part)
+  expect parts.size > 1
+  scenarios.run(main.main, autostart: false, () => {
+    write_files(parts[0])
+    for sitting in parts[1..] { check_sitting(sitting) }
+  })
+}
 
 const opening = """
   SCRAPS AND SUGAR
@@ -24,410 +74,6 @@ const opening = """
 fn check(seed: Int, input: Str, answers: Str) {
   expect run_command("--seed {seed}", input: input)
     == CommandResult { stdout: "{opening}\n\n{answers}\n\n" }
-}
-
-test "a season is put away mid-sheet, taken up again and branched" with scenarios {
-  scenarios.run(main.main, autostart: false, () => {
-    check(
-      1,
-      "buy star\nmix\nroll\nstar d2\nsave Ann\nfill\nquit\n",
-      """
-        star: 6 squares, sells for $1.70. The cutter is yours.
-            up          right       down        left
-              ()        ()##        ()  ##        ()##
-            ######        ####      ######      ####
-            ##  ##      ####          ##          ####
-        [week 1, Friday, 4h left | $15.00 | fresh 0 | scraps 0]
-
-        You mix 48 squares of fresh dough.
-        [week 1, Friday, 3h left | $10.00 | fresh 48 | scraps 0]
-
-             a b c d e f g h                This sheet is melting (toughness 0).
-          1      . . . .                    48 of 48 squares are uncut.
-          2  . . . . . . . .                Still wanted:
-          3  . . . . . . . .                  2 rabbits, melting
-          4  . . . . . . . .                  4 stars, tender or better
-          5  . . . . . . . .                  4 squares, chewy or better
-          6    . . . . . . .
-          7      . . . . .
-        [week 1, Friday, 2h left | $10.00 | fresh 0 | scraps 0]
-
-             a b c d e f g h                This sheet is melting (toughness 0).
-          1      . . . .                    42 of 48 squares are uncut.
-          2  . . .AA . . . .                Cut: 1 star
-          3  . .AAAAAA . . .                Still wanted:
-          4  . .AA .AA . . .                  2 rabbits, melting
-          5  . . . . . . . .                  3 stars, tender or better
-          6    . . . . . . .                  4 squares, chewy or better
-          7      . . . . .
-        [week 1, Friday, 2h left | $10.00 | fresh 0 | scraps 0]
-
-        Saved as ann (seed 1). Every move is kept from now on.
-        [week 1, Friday, 2h left | $10.00 | fresh 0 | scraps 0]
-
-        Your apprentice squeezes in 2 squares, 3 stars, for $1.25.
-             a b c d e f g h                This sheet is melting (toughness 0).
-          1      . . . .                    16 of 48 squares are uncut.
-          2 EEEE .AA .BBBB .                Cut: 2 squares, 4 stars
-          3 EEEEAAAAAA .BBBB                Still wanted:
-          4  .CCAACCAABBBB .                  2 rabbits, melting
-          5  .CCCCCCDD .FFFF                  2 squares, chewy or better
-          6    .CCDDDDDDFFFF
-          7      .DD .DD .
-        [week 1, Friday, 2h left | $8.75 | fresh 0 | scraps 0]
-
-        You hang up your apron with $8.75.
-        """,
-    )
-
-    check(
-      2,
-      "load ann\nsquare a2\nlift\nbake\nsleep\nreroll\n",
-      """
-        Welcome back to ann (seed 1).
-             a b c d e f g h                This sheet is melting (toughness 0).
-          1      . . . .                    16 of 48 squares are uncut.
-          2 EEEE .AA .BBBB .                Cut: 2 squares, 4 stars
-          3 EEEEAAAAAA .BBBB                Still wanted:
-          4  .CCAACCAABBBB .                  2 rabbits, melting
-          5  .CCCCCCDD .FFFF                  2 squares, chewy or better
-          6    .CCDDDDDDFFFF
-          7      .DD .DD .
-        Of 48 squares mixed: 0 in cookies, 0 in the bowl, 0 in the trash, 48 still to use.
-        Orders for week 1 of 6:
-          Madame Odile     2 rabbits, melting           $3.92 each  needs a cutter
-          Reverend Pike    4 stars, tender or better    $2.04 each  4 ready
-          The school       4 squares, chewy or better   $0.60 each  2 ready
-        [week 1, Friday, 2h left | $8.75 | fresh 0 | scraps 0]
-
-        That would overlap another cookie at a2.
-
-             a b c d e f g h                This sheet is melting (toughness 0).
-          1      . . . .                    20 of 48 squares are uncut.
-          2 EEEE .AA .BBBB .                Cut: 1 square, 4 stars
-          3 EEEEAAAAAA .BBBB                Still wanted:
-          4  .CCAACCAABBBB .                  2 rabbits, melting
-          5  .CCCCCCDD . . .                  3 squares, chewy or better
-          6    .CCDDDDDD . .
-          7      .DD .DD .
-        [week 1, Friday, 2h left | $8.75 | fresh 0 | scraps 0]
-
-        Out of the oven, melting (toughness 0): 1 square, 4 stars.
-        You put 20 scraps in the bowl.
-        [week 1, Friday, 2h left | $8.75 | fresh 0 | scraps 20 at toughness 0]
-
-        You wrap up the scraps and sleep. By morning they've dried out a little.
-        [week 1, Saturday, 3h left | $8.75 | fresh 0 | scraps 20 at toughness 3]
-
-             a b c d e                      This sheet is chewy (toughness 13).
-          1      . .                        20 of 20 squares are uncut.
-          2  . . . . .                      Still wanted:
-          3  . . . . .                        2 rabbits, melting
-          4  . . . . .                        3 squares, chewy or better
-          5    . . .
-        [week 1, Saturday, 2h left | $8.75 | fresh 0 | scraps 0]
-        """,
-    )
-
-    check(
-      3,
-      "seasons\nload ANN\nsave plan-2\nbake\nmarket\nsave plan-2\nsave ann\nseasons\nload ann\nquit\n",
-      """
-        ann: week 1, Saturday, $8.75
-        [week 1, Friday, 4h left | $20.00 | fresh 0 | scraps 0]
-
-        Welcome back to ann (seed 1).
-             a b c d e                      This sheet is chewy (toughness 13).
-          1      . .                        20 of 20 squares are uncut.
-          2  . . . . .                      Still wanted:
-          3  . . . . .                        2 rabbits, melting
-          4  . . . . .                        3 squares, chewy or better
-          5    . . .
-        Of 48 squares mixed: 28 in cookies, 0 in the bowl, 0 in the trash, 20 still to use.
-        Orders for week 1 of 6:
-          Madame Odile     2 rabbits, melting           $3.92 each  needs a cutter
-          Reverend Pike    4 stars, tender or better    $2.04 each  4 ready
-          The school       4 squares, chewy or better   $0.60 each  1 ready
-        [week 1, Saturday, 2h left | $8.75 | fresh 0 | scraps 0]
-
-        Saved as plan-2 (seed 1). Every move is kept from now on.
-        [week 1, Saturday, 2h left | $8.75 | fresh 0 | scraps 0]
-
-        Nothing was cut, so the whole sheet goes in the bowl.
-        [week 1, Saturday, 2h left | $8.75 | fresh 0 | scraps 20 at toughness 13]
-
-        MARKET DAY
-          Madame Odile     0 of 2 rabbits   $0.00  let down, and cuts back to 1
-              "And what am I to put on the other plates?"
-          Reverend Pike    4 of 4 stars     $8.16  delighted, and orders 3 rabbits
-              "I shall work these into Sunday's sermon."
-          The school       1 of 4 squares   $0.60  let down, and cuts back to 2
-              "Well, it's one way to teach subtraction."
-        You take $8.76, and now have $17.51.
-        You throw out 20 squares of leftover dough.
-        Of 48 squares mixed: 28 in cookies, 0 in the bowl, 20 in the trash.
-
-        Word gets around. You have a new regular: Old Tam.
-        Orders for week 2 of 6:
-          Madame Odile     1 rabbit, melting            $3.92 each  needs a cutter
-          Reverend Pike    3 rabbits, tender or better  $3.36 each  needs a cutter
-          The school       2 squares, chewy or better   $0.60 each  0 ready
-          Old Tam          4 stars, however tough       $1.36 each  0 ready
-        [week 2, Friday, 4h left | $17.51 | fresh 0 | scraps 0]
-
-        Saved as plan-2 (seed 1). Every move is kept from now on.
-        [week 2, Friday, 4h left | $17.51 | fresh 0 | scraps 0]
-
-        There's already a season called ann.
-
-        ann: week 1, Saturday, $8.75
-        plan-2: week 2, Friday, $17.51
-        [week 2, Friday, 4h left | $17.51 | fresh 0 | scraps 0]
-
-        Welcome back to ann (seed 1).
-             a b c d e                      This sheet is chewy (toughness 13).
-          1      . .                        20 of 20 squares are uncut.
-          2  . . . . .                      Still wanted:
-          3  . . . . .                        2 rabbits, melting
-          4  . . . . .                        3 squares, chewy or better
-          5    . . .
-        Of 48 squares mixed: 28 in cookies, 0 in the bowl, 0 in the trash, 20 still to use.
-        Orders for week 1 of 6:
-          Madame Odile     2 rabbits, melting           $3.92 each  needs a cutter
-          Reverend Pike    4 stars, tender or better    $2.04 each  4 ready
-          The school       4 squares, chewy or better   $0.60 each  1 ready
-        [week 1, Saturday, 2h left | $8.75 | fresh 0 | scraps 0]
-
-        You hang up your apron with $8.75.
-        """,
-    )
-  })
-}
-
-test "bad names and missing seasons are refused" with scenarios {
-  scenarios.run(main.main, autostart: false, () => {
-    check(
-      1,
-      "seasons\nsave\nsave ../ann\nsave abcdefghijklmnopqrstu\nload ann.stall\nsave ann bob\nload ghost\nroll\nquit\n",
-      """
-        No saved seasons.
-        [week 1, Friday, 4h left | $20.00 | fresh 0 | scraps 0]
-
-        A name is 1 to 20 letters, digits or hyphens, as in: save ann
-
-        A name is 1 to 20 letters, digits or hyphens, as in: save ann
-
-        A name is 1 to 20 letters, digits or hyphens, as in: save ann
-
-        A name is 1 to 20 letters, digits or hyphens, as in: save ann
-
-        That's more words than the command takes. Type help to see how it goes.
-
-        There's no season called ghost.
-
-        There isn't enough fresh dough. Mix a batch first.
-
-        You hang up your apron with $20.00.
-        """,
-    )
-  })
-}
-
-test "a season that can't be saved takes two quits" with scenarios {
-  scenarios.run(main.main, autostart: false, () => {
-    write_file("seasons", "This is a file, so no folder can have its name.\n")
-    check(
-      1,
-      "mix\nload ghost\nsave ann\nquit\nlook\nquit\nquit\nlook\n",
-      """
-        You mix 48 squares of fresh dough.
-        [week 1, Friday, 3h left | $15.00 | fresh 48 | scraps 0]
-
-        This season isn't saved. Type save NAME first.
-
-        Couldn't save ann.
-
-        This season isn't saved. Type save NAME, or quit again.
-
-        The board is empty.
-        Of 48 squares mixed: 0 in cookies, 0 in the bowl, 0 in the trash, 48 still to use.
-        [week 1, Friday, 3h left | $15.00 | fresh 48 | scraps 0]
-
-        This season isn't saved. Type save NAME, or quit again.
-
-        You hang up your apron with $15.00.
-        """,
-    )
-  })
-}
-
-test "unreadable files are listed and left alone" with scenarios {
-  scenarios.run(main.main, autostart: false, () => {
-    write_file("seasons/bad.stall", "hello\n")
-    write_file("seasons/empty.stall", "")
-    write_file("seasons/notes.txt", "not a season\n")
-    check(
-      1,
-      "seasons\nload bad\nload empty\nsave bad\nsave 7\nseasons\nquit\n",
-      """
-        bad: can't be read
-        empty: can't be read
-        [week 1, Friday, 4h left | $20.00 | fresh 0 | scraps 0]
-
-        The season called bad can't be read.
-
-        The season called empty can't be read.
-
-        There's already a season called bad.
-
-        Saved as 7 (seed 1). Every move is kept from now on.
-        [week 1, Friday, 4h left | $20.00 | fresh 0 | scraps 0]
-
-        7: week 1, Friday, $20.00
-        bad: can't be read
-        empty: can't be read
-        [week 1, Friday, 4h left | $20.00 | fresh 0 | scraps 0]
-
-        You hang up your apron with $20.00.
-        """,
-    )
-  })
-}
-
-test "a finished season is listed, and can't be loaded or replaced" with scenarios {
-  scenarios.run(main.main, autostart: false, () => {
-    check(
-      1,
-      "save idle\nsleep\nmarket\nsleep\nmarket\nsleep\nmarket\nsleep\nmarket\nsleep\nmarket\nsleep\nmarket\n",
-      """
-        Saved as idle (seed 1). Every move is kept from now on.
-        [week 1, Friday, 4h left | $20.00 | fresh 0 | scraps 0]
-
-        You sleep, and dream of rabbits.
-        [week 1, Saturday, 3h left | $20.00 | fresh 0 | scraps 0]
-
-        MARKET DAY
-          Madame Odile     0 of 2 rabbits   $0.00  let down, and cuts back to 1
-              "And what am I to put on the other plates?"
-          Reverend Pike    0 of 4 stars     $0.00  let down, and cuts back to 2
-              "Loaves and fishes it is, then."
-          The school       0 of 4 squares   $0.00  let down, and cuts back to 2
-              "Well, it's one way to teach subtraction."
-        You take $0.00, and now have $20.00.
-        Of 0 squares mixed: 0 in cookies, 0 in the bowl, 0 in the trash.
-
-        Orders for week 2 of 6:
-          Madame Odile     1 rabbit, melting            $3.92 each  needs a cutter
-          Reverend Pike    2 stars, tender or better    $2.04 each  needs a cutter
-          The school       2 squares, chewy or better   $0.60 each  0 ready
-        [week 2, Friday, 4h left | $20.00 | fresh 0 | scraps 0]
-
-        You sleep, and dream of rabbits.
-        [week 2, Saturday, 3h left | $20.00 | fresh 0 | scraps 0]
-
-        MARKET DAY
-          Madame Odile     0 of 1 rabbit    $0.00  let down, and won't be back
-              "And what am I to put on the other plates?"
-          Reverend Pike    0 of 2 stars     $0.00  let down, and cuts back to 1
-              "Loaves and fishes it is, then."
-          The school       0 of 2 squares   $0.00  let down, and cuts back to 1
-              "Well, it's one way to teach subtraction."
-        You take $0.00, and now have $20.00.
-        Of 0 squares mixed: 0 in cookies, 0 in the bowl, 0 in the trash.
-
-        Word gets around. You have a new regular: Wren and Robin.
-        Orders for week 3 of 6:
-          Reverend Pike    1 star, tender or better     $2.04 each  needs a cutter
-          The school       1 square, chewy or better    $0.60 each  0 ready
-          Wren and Robin   2 stars, chewy or better     $1.70 each  needs a cutter
-        [week 3, Friday, 4h left | $20.00 | fresh 0 | scraps 0]
-
-        You sleep, and dream of rabbits.
-        [week 3, Saturday, 3h left | $20.00 | fresh 0 | scraps 0]
-
-        MARKET DAY
-          Reverend Pike    0 of 1 star      $0.00  let down, and won't be back
-              "Loaves and fishes it is, then."
-          The school       0 of 1 square    $0.00  let down, and won't be back
-              "Well, it's one way to teach subtraction."
-          Wren and Robin   0 of 2 stars     $0.00  let down, and cuts back to 1
-              "But we saved up!"
-        You take $0.00, and now have $20.00.
-        Of 0 squares mixed: 0 in cookies, 0 in the bowl, 0 in the trash.
-
-        Word gets around. You have a new regular: Nurse Adeyemi.
-        Orders for week 4 of 6:
-          Nurse Adeyemi    2 squares, tender or better  $0.72 each  0 ready
-          Wren and Robin   1 star, chewy or better      $1.70 each  needs a cutter
-        [week 4, Friday, 4h left | $20.00 | fresh 0 | scraps 0]
-
-        You sleep, and dream of rabbits.
-        [week 4, Saturday, 3h left | $20.00 | fresh 0 | scraps 0]
-
-        MARKET DAY
-          Nurse Adeyemi    0 of 2 squares   $0.00  let down, and cuts back to 1
-              "Somebody on my ward is going without."
-          Wren and Robin   0 of 1 star      $0.00  let down, and won't be back
-              "But we saved up!"
-        You take $0.00, and now have $20.00.
-        Of 0 squares mixed: 0 in cookies, 0 in the bowl, 0 in the trash.
-
-        Word gets around. You have a new regular: The Grand Hotel.
-        Orders for week 5 of 6:
-          The Grand Hotel  4 moons, melting             $1.54 each  needs a cutter
-          Nurse Adeyemi    1 square, tender or better   $0.72 each  0 ready
-        [week 5, Friday, 4h left | $20.00 | fresh 0 | scraps 0]
-
-        You sleep, and dream of rabbits.
-        [week 5, Saturday, 3h left | $20.00 | fresh 0 | scraps 0]
-
-        MARKET DAY
-          The Grand Hotel  0 of 4 moons     $0.00  let down, and cuts back to 2
-              "We shall have to tell the guests it's a diet."
-          Nurse Adeyemi    0 of 1 square    $0.00  let down, and won't be back
-              "Somebody on my ward is going without."
-        You take $0.00, and now have $20.00.
-        Of 0 squares mixed: 0 in cookies, 0 in the bowl, 0 in the trash.
-
-        Word gets around. You have a new regular: Old Tam.
-        Orders for week 6 of 6:
-          The Grand Hotel  2 moons, melting             $1.54 each  needs a cutter
-          Old Tam          2 rabbits, however tough     $2.24 each  needs a cutter
-        [week 6, Friday, 4h left | $20.00 | fresh 0 | scraps 0]
-
-        You sleep, and dream of rabbits.
-        [week 6, Saturday, 3h left | $20.00 | fresh 0 | scraps 0]
-
-        MARKET DAY
-          The Grand Hotel  0 of 2 moons     $0.00  let down
-              "We shall have to tell the guests it's a diet."
-          Old Tam          0 of 2 rabbits   $0.00  let down
-              "Tea's too wet without one."
-        You take $0.00, and now have $20.00.
-        Of 0 squares mixed: 0 in cookies, 0 in the bowl, 0 in the trash.
-
-        THE SEASON IS OVER
-        You finish with $20.00.
-        Another $80.00 would have won the Bronze Spoon.
-        To play this season again, use --seed 1.
-        """,
-    )
-
-    check(
-      2,
-      "seasons\nload idle\nsave idle\nquit\n",
-      """
-        idle: finished with $20.00
-        [week 1, Friday, 4h left | $20.00 | fresh 0 | scraps 0]
-
-        That season finished with $20.00.
-
-        There's already a season called idle.
-
-        You hang up your apron with $20.00.
-        """,
-    )
-  })
 }
 
 test "a plain blend holds scraps back for Madame Odile" with scenarios {
@@ -1452,45 +1098,6 @@ test "a season from before cuts kept their letters loads with the same cuts" wit
         [week 1, Friday, 2h left | $12.50 | fresh 0 | scraps 0]
 
         You hang up your apron with $12.50.
-        """,
-    )
-  })
-}
-
-test "load and quit say nothing more while the saved copy is good" with scenarios {
-  scenarios.run(main.main, autostart: false, () => {
-    check(
-      1,
-      "save bob\nsave ann\nmix\nload bob\nload ann\nquit\n",
-      """
-        Saved as bob (seed 1). Every move is kept from now on.
-        [week 1, Friday, 4h left | $20.00 | fresh 0 | scraps 0]
-
-        Saved as ann (seed 1). Every move is kept from now on.
-        [week 1, Friday, 4h left | $20.00 | fresh 0 | scraps 0]
-
-        You mix 48 squares of fresh dough.
-        [week 1, Friday, 3h left | $15.00 | fresh 48 | scraps 0]
-
-        Welcome back to bob (seed 1).
-        The board is empty.
-        Of 0 squares mixed: 0 in cookies, 0 in the bowl, 0 in the trash.
-        Orders for week 1 of 6:
-          Madame Odile     2 rabbits, melting           $3.92 each  needs a cutter
-          Reverend Pike    4 stars, tender or better    $2.04 each  needs a cutter
-          The school       4 squares, chewy or better   $0.60 each  0 ready
-        [week 1, Friday, 4h left | $20.00 | fresh 0 | scraps 0]
-
-        Welcome back to ann (seed 1).
-        The board is empty.
-        Of 48 squares mixed: 0 in cookies, 0 in the bowl, 0 in the trash, 48 still to use.
-        Orders for week 1 of 6:
-          Madame Odile     2 rabbits, melting           $3.92 each  needs a cutter
-          Reverend Pike    4 stars, tender or better    $2.04 each  needs a cutter
-          The school       4 squares, chewy or better   $0.60 each  0 ready
-        [week 1, Friday, 3h left | $15.00 | fresh 48 | scraps 0]
-
-        You hang up your apron with $15.00.
         """,
     )
   })
