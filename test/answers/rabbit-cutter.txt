@@ -1,0 +1,6 @@
+rabbit: 8 squares, sells for $2.80. The cutter is yours.
+    up          right       down        left
+    ()  ##        ()####      ()        ()####
+    ##  ##      ####        ######          ####
+    ######        ######    ##  ##      ######
+      ##                    ##  ##
