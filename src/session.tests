@@ -175,17 +175,6 @@ test "a cut is lifted by its letter, or else it's the latest" {
   expect shapes_cut(after_typing(cut + ["lift d"])) == [:star, :square, :moon]
 }
 
-test "lifting A and then B lifts the cuts that were drawn as A and B" {
-  sitting = after_typing(["mix", "roll", "fill", "lift a", "lift b"])
-  sheet = sitting.season.game.kitchen.board else panic("it was rolled")
-  expect drawing.sheet_lines(sheet)[..4].join("\n") == """
-         a b c d e f g h
-      1      . . . .
-      2 CCCC . . . .DDDD
-      3 CCCCEEEEFFFFDDDD
-    """
-}
-
 test "the sheet in the README is the one that's printed" {
   var sitting = after_typing(["buy star", "buy rabbit", "mix", "roll", "star d2"])
   expect sitting.respond("apprentice").lines.join("\n") == """

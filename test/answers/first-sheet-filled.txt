@@ -1,0 +1,9 @@
+Your apprentice squeezes in 10 squares, for $2.50.
+     a b c d e f g h                This sheet is melting (toughness 0).
+  1     AAAABBBB                    8 of 48 squares are uncut.
+  2 CCCCAAAABBBBDDDD                Cut: 10 squares
+  3 CCCCEEEEFFFFDDDD                Still wanted:
+  4 GGGGEEEEFFFFHHHH                  2 rabbits, melting
+  5 GGGGIIIIJJJJHHHH                  4 stars, tender or better
+  6    .IIIIJJJJ . .
+  7      . . . . .
