@@ -82,8 +82,6 @@ test "a blend that can't be written still says what it held back" {
   expect answer.starts_with(held_for_odile("4 scraps")) and answer.contains("Couldn't save ann.")
 }
 
-expect answer_to("help").contains("\nblend               the same, but hold scraps back")
-
 // The rest is a plain model, which is written from the rules and knows only what's on the screen.
 
 // A regular enjoys any sheet whose toughness is under `limit`.

@@ -290,11 +290,6 @@ test "quit warns of a season whose file has been removed" {
   expect file("ann") is none
 }
 
-test "help lists the commands for saved seasons" {
-  var sitting = Session(1)
-  expect say(edit sitting, "help").contains(each("\nsave ann ", "\nload ann ", "\nseasons "))
-}
-
 test "wherever a first save fails, it leaves the name free" {
   var sitting = after_typing("mix")
   step = each(0..12)

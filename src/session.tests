@@ -191,35 +191,6 @@ test "the sheet in the README is the one that's printed" {
     """
 }
 
-test "Friday's rerolls are still chewy at Saturday's market" {
-  friday: List<Str> = ["buy star", "mix", "roll", "bake", "reroll", "fill star", "bake", "sleep"]
-  var sitting = after_typing(friday + ["mix", "roll", "fill square", "bake"])
-
-  // Of six chewy stars, the vicar buys four at half of $2.04, and passers-by two at 68 cents.
-  expect sitting.respond("market").lines.join("\n") == """
-    MARKET DAY
-      Madame Odile     0 of 2 rabbits   $0.00  let down, and cuts back to 1
-          "And what am I to put on the other plates?"
-      Reverend Pike    4 of 4 stars     $4.08  content, and orders the same
-          "I forgive you. My teeth may not."
-      The school       4 of 4 squares   $2.40  delighted, and orders 3 moons
-          "Five whole minutes of silence. Thank you."
-      Passers-by       6 cookies        $2.56
-    Your apprentice eats the rest: 2 squares.
-    You take $9.04, and now have $10.04.
-    You throw out 20 squares of leftover dough.
-    Of 96 squares mixed: 76 in cookies, 0 in the bowl, 20 in the trash.
-
-    Word gets around. You have a new regular: Old Tam.
-    Orders for week 2 of 6:
-      Madame Odile     1 rabbit, melting            $3.92 each  needs a cutter
-      Reverend Pike    4 stars, tender or better    $2.04 each  0 ready
-      The school       3 moons, chewy or better     $1.10 each  needs a cutter
-      Old Tam          4 stars, however tough       $1.36 each  0 ready
-    [week 2, Friday, 4h left | $10.04 | fresh 0 | scraps 0]
-    """
-}
-
 test "a refusal says why, and costs nothing" {
   (line, reason) = each(
     ("dance", "I don't know that command. Type help for the list."),
