@@ -1,20 +1,9 @@
 // What a plain `blend` takes and says, as the player sees it.
 import system { FakeDisk }
+import ./helpers { after_typing, answer_to, say }
 import ./session { Session }
 
 with Fs, Disk, FileInfo, FileControl = FakeDisk.new()
-
-// Types each line, and returns the answer to the last.
-fn say(edit sitting: Session, lines: Str) -> Text {
-  var answer = ""
-  for line in lines.lines() { answer = sitting.respond(line).lines.join("\n") }
-  answer
-}
-
-fn answer_to(lines: Str) -> Text {
-  var sitting = Session(1)
-  say(edit sitting, lines)
-}
 
 fn held_for_odile(scraps: Str) -> Text {
   "You hold back {scraps}, so that Madame Odile will enjoy this sheet.\n"
@@ -48,8 +37,7 @@ test "a regular whose cookies are all cut but too tough is still short" {
 }
 
 test "a fussy newcomer comes before an older regular, as in the list of orders" {
-  var sitting = Session(4)
-  _ = say(edit sitting, "buy star\nmix\nroll\nfill square\nbake\nsleep\nmarket")
+  var sitting = after_typing("buy star\nmix\nroll\nfill square\nbake\nsleep\nmarket", seed: 4)
 
   // Madame Odile gets her one rabbit, and Reverend Pike would be happy with the usual blend.
   answer = say(edit sitting, "buy rabbit\nmix\nroll\nrabbit c2\nbake\nmix\nblend")
@@ -67,16 +55,13 @@ test "a plain blend that's refused says nothing of holding back" {
 }
 
 test "a blend that held scraps back is saved with its amount, and loads as it was" {
-  var sitting = Session(1), resumed = Session(2)
-  _ = say(edit sitting, plenty + each("save ann\nblend", "blend\nsave ann"))
+  sitting = after_typing(plenty + each("save ann\nblend", "blend\nsave ann"))
   expect Fs.files["seasons/ann.stall"].contains("\nblend 12\n")
-  _ = say(edit resumed, "load ann")
-  expect resumed == sitting
+  expect after_typing("load ann", seed: 2) == sitting
 }
 
 test "a blend that can't be written still says what it held back" {
-  var sitting = Session(1)
-  _ = say(edit sitting, "{plenty}save ann")
+  var sitting = after_typing("{plenty}save ann")
   Fs.free_bytes = 0
   answer = say(edit sitting, "blend")
   expect answer.starts_with(held_for_odile("4 scraps")) and answer.contains("Couldn't save ann.")
@@ -167,8 +152,7 @@ test "a plain blend agrees with the model, for every size of first sheet" {
 
   for squares in 4..=48 {
     for handling in handlings {
-      var sitting = Session(1)
-      _ = say(edit sitting, "buy star\nbuy rabbit\nmix\nroll {squares}\nbake\n{handling}")
+      var sitting = after_typing("buy star\nbuy rabbit\nmix\nroll {squares}\nbake\n{handling}")
       check_blend(edit sitting)
     }
   }

@@ -1,5 +1,6 @@
 // Follows each cut's letter from one drawing to the next, knowing only what's on the screen.
 import system { FakeDisk }
+import ./helpers { after_typing, say }
 import ./session { Session }
 import ./shapes { Turn }
 
@@ -58,10 +59,7 @@ test "a cut keeps its letter, and lift takes just the cut that's drawn with it" 
   seed: u32,
   moves: Moves,
 ) {
-  var sitting = Session(seed)
-  for line in ["save ann", "buy star", "buy moon", "mix", "mix", "roll"] {
-    _ = sitting.respond(line)
-  }
+  var sitting = after_typing("save ann\nbuy star\nbuy moon\nmix\nmix\nroll", seed)
 
   // The cuts that should be on the sheet, oldest first.
   var cuts = List<Drawn>(), has_baked = false
@@ -74,12 +72,9 @@ test "a cut keeps its letter, and lift takes just the cut that's drawn with it" 
       :fill(cutter) => check_cutting(edit sitting, "fill {cutter?.name else ""}", edit cuts)
       :lift(at) => check_lifting(edit sitting, "lift {Char(alphabet[at])}", alphabet[at], edit cuts)
       :undo => check_lifting(edit sitting, "undo", cuts.last()?.letter, edit cuts)
-      :reload => {
-        sitting = Session(seed +% 1)
-        _ = sitting.respond("load ann")
-      }
+      :reload => sitting = after_typing("load ann", seed +% 1)
       :next_sheet => if not has_baked {
-        for line in ["bake", "roll"] { _ = sitting.respond(line) }
+        _ = say(edit sitting, "bake\nroll")
         (cuts, has_baked) = ([], true)
       }
     }

@@ -1,14 +1,7 @@
 // These tests run the real main on a simulated machine.
 import sim
 import server/scenarios { becomes_true, check_concurrent, read_file, run_command, start_command }
-
-fn with_tool(scene: fn()) { scenarios.run(main, autostart: false, scene) }
-
-fn played(input: Str) -> Text {
-  outcome = run_command("--seed 1", input: input)
-  expect outcome.exit_code == 0 and outcome.stderr == ""
-  outcome.stdout
-}
+import ./helpers { played, with_tool }
 
 test "a sheet is cut, baked and rerolled" with scenarios {
   with_tool(() => {

@@ -2,6 +2,7 @@
 import file_details
 import io
 import system { FakeDisk }
+import ./helpers { after_typing, say }
 import ./session { Reply, Session }
 
 with Fs, Disk, FileInfo, FileControl = FakeDisk.new()
@@ -9,19 +10,6 @@ with Fs, Disk, FileInfo, FileControl = FakeDisk.new()
 const lost_ann = "Couldn't save ann. Type save and a new name to keep this season."
 const ann_is_gone = "The saved copy of ann has gone or changed."
 const quit_warning = "This season isn't saved. Type save NAME, or quit again."
-
-// Types each line, and returns the answer to the last.
-fn say(edit sitting: Session, lines: Str) -> Text {
-  var answer = ""
-  for line in lines.split('\n') { answer = sitting.respond(line).lines.join("\n") }
-  answer
-}
-
-fn after_typing(lines: Str) -> Session {
-  var sitting = Session(1)
-  _ = say(edit sitting, lines)
-  sitting
-}
 
 fn file(name: Str) -> Text? { Fs.files.get("seasons/{name}.stall")?.utf8_lossy() }
 
@@ -128,8 +116,7 @@ test "if the last market can't be written, the player can still save it" {
 
 test "a loaded season replaces the one in play, and goes on being saved" {
   _ = after_typing("mix\nsave ann")
-  var sitting = Session(2)
-  _ = say(edit sitting, each("roll", "mix\nsave bob"))
+  var sitting = after_typing(each("roll", "mix\nsave bob"), seed: 2)
   bob = file("bob")
   expect say(edit sitting, "load ANN") == """
     Welcome back to ann (seed 1).

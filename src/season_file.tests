@@ -1,4 +1,5 @@
 import system { FakeDisk }
+import ./helpers { after_typing }
 import ./screens
 
 with Fs, Disk, FileInfo, FileControl = FakeDisk.new()
@@ -7,16 +8,6 @@ fn read_back(contents: [u8]) -> Season? {
   Fs.files["season"] = copy contents
   file = io.open("season")
   decode(file).0 catch _ { none }
-}
-
-fn after_typing(seed: u32, lines: Str) -> Season {
-  var season = Season(seed)
-  for line in lines.lines() {
-    :act(action) = commands.parse(line) else panic("each line is a move")
-    season.act(action)
-  }
-
-  season
 }
 
 // What somebody who knows the format could write.
@@ -45,7 +36,7 @@ test "a season that either version saved" {
   first = "Scraps and Sugar 1, seed 1\n{moves}\ncheck 43462399\n"
   second = "Scraps and Sugar 2, seed 1\n{moves}\ncheck c4e9ada9\n"
   season = read_back(each(first, second)) else panic("it can be read")
-  expect season == after_typing(1, moves)
+  expect season == after_typing(moves).season
   expect encode(season) == second
   expect (screens.board(season.game) + [screens.status(season.game)]).join("\n") == """
          a b c d e f                    This sheet is melting (toughness 0).
@@ -65,12 +56,13 @@ test "a season with no moves comes back, whatever its seed" {
 }
 
 test "a file that's cut short anywhere is refused" {
-  saved = file_text(each(Version.all), 1, after_typing(1, moves).moves)
+  saved = file_text(each(Version.all), 1, after_typing(moves).season.moves)
   for size in 0..saved.size { expect read_back(saved[..size]) is none }
 }
 
 test "a file with any one bit changed is refused" {
-  saved = file_text(each(Version.all), 1, after_typing(1, "mix\nroll 20\nsquare c2\nlift").moves)
+  saved =
+    file_text(each(Version.all), 1, after_typing("mix\nroll 20\nsquare c2\nlift").season.moves)
   for at in 0..saved.size {
     for bit in 0..8 {
       var altered = copy saved.bytes
@@ -81,7 +73,7 @@ test "a file with any one bit changed is refused" {
 }
 
 test "a file that's been edited is refused, even if its moves could be played" {
-  saved = encode(after_typing(1, "mix\nbuy star\nsleep"))
+  saved = encode(after_typing("mix\nbuy star\nsleep").season)
   edited = each(
     saved + "\n",
     saved + "market\n",

@@ -18,7 +18,7 @@ pub data Reply { lines: List<Text>, is_last: Bool = false }
 
 // `slot` is where each move is written, while the season has a name.
 // `was_warned` is true if the last line was a `quit` that didn't go through.
-pub type Session { season: Season, slot: Slot? = none, was_warned: Bool = false }
+pub type Session { pub readonly season: Season, slot: Slot? = none, was_warned: Bool = false }
 
 pub fn Session.new(seed: u32) -> Session { Session { season: Season(seed) } }
 

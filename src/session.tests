@@ -1,6 +1,7 @@
 // Plays generated games, and checks the rules against what's printed for the player.
 import system { FakeDisk }
 import ./customers { Customer }
+import ./helpers { after_typing, say }
 import ./shapes { Shape, Turn }
 
 with Fs, Disk, FileInfo, FileControl = FakeDisk.new()
@@ -96,12 +97,11 @@ test "a season that's put away after every line goes on as if it never was" (
   seed: u32,
   moves: Moves,
 ) {
-  var unbroken = Session(seed), resumed = Session(seed)
-  _ = resumed.respond("save ann")
+  var unbroken = Session(seed)
+  _ = after_typing("save ann", seed)
   script = moves.map(typed).join("\n")
   for line in script.lines() {
-    resumed = Session(seed +% 1)
-    _ = resumed.respond("load ann")
+    var resumed = after_typing("load ann", seed +% 1)
     expect resumed.season == unbroken.season
 
     reply = unbroken.respond(line)
@@ -150,17 +150,11 @@ test "all season, what's said about who leaves and who's new is true" (
 }
 
 test "looking around changes nothing" {
-  var sitting = after_typing(["mix", "roll", "fill"])
+  var sitting = after_typing("mix\nroll\nfill")
   before = copy sitting
   reply = sitting.respond(each("", "look", "orders", "cutters", "seasons", "help"))
   expect not reply.lines.is_empty() and not reply.is_last
   expect sitting == before
-}
-
-fn after_typing(lines: [Str]) -> Session {
-  var sitting = Session(1)
-  for line in lines { _ = sitting.respond(line) }
-  sitting
 }
 
 fn shapes_cut(sitting: Session) -> List<Shape> {
@@ -168,16 +162,16 @@ fn shapes_cut(sitting: Session) -> List<Shape> {
 }
 
 test "a cut is lifted by its letter, or else it's the latest" {
-  cut: List<Str> = ["buy star", "buy moon", "mix", "roll", "star d2", "square f5", "moon c5"]
-  expect shapes_cut(after_typing(cut + ["lift a"])) == [:square, :moon]
-  expect shapes_cut(after_typing(cut + ["lift b"])) == [:star, :moon]
-  expect shapes_cut(after_typing(cut + [each("lift c", "lift")])) == [:star, :square]
-  expect shapes_cut(after_typing(cut + ["lift d"])) == [:star, :square, :moon]
+  cut = "buy star\nbuy moon\nmix\nroll\nstar d2\nsquare f5\nmoon c5\n"
+  expect shapes_cut(after_typing(cut + "lift a")) == [:square, :moon]
+  expect shapes_cut(after_typing(cut + "lift b")) == [:star, :moon]
+  expect shapes_cut(after_typing(cut + each("lift c", "lift"))) == [:star, :square]
+  expect shapes_cut(after_typing(cut + "lift d")) == [:star, :square, :moon]
 }
 
 test "the sheet in the README is the one that's printed" {
-  var sitting = after_typing(["buy star", "buy rabbit", "mix", "roll", "star d2"])
-  expect sitting.respond("apprentice").lines.join("\n") == """
+  var sitting = after_typing("buy star\nbuy rabbit\nmix\nroll\nstar d2")
+  expect say(edit sitting, "apprentice") == """
     Your apprentice squeezes in 1 square, 1 star, 2 rabbits, for $1.00.
          a b c d e f g h                This sheet is melting (toughness 0).
       1      . . . .                    16 of 48 squares are uncut.
@@ -203,8 +197,8 @@ test "a refusal says why, and costs nothing" {
     ("market", "The market is tomorrow. Type sleep first."),
   )
 
-  var sitting = after_typing(["mix", "roll", "fill"])
+  var sitting = after_typing("mix\nroll\nfill")
   before = copy sitting
-  expect sitting.respond(line).lines.join("\n") == reason
+  expect say(edit sitting, line) == reason
   expect sitting == before
 }

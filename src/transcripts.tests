@@ -11,7 +11,7 @@
 //
 // An answer of several lines that comes up more than once is kept in test/answers.
 import server/scenarios { CommandResult, run_command, write_file }
-import ./main
+import ./helpers { with_tool }
 
 const transcripts: [(Str, Str)] = embed "../test/transcripts/"
 const shared_answers: [(Str, Str)] = embed "../test/answers/"
@@ -46,7 +46,7 @@ test "the game answers as each transcript says" with scenarios {
   name = each(transcripts.map(file => file.0))
   parts = named(transcripts, name).split_text("\n$ scraps ").map(part => copy part)
   expect parts.size > 1
-  scenarios.run(main.main, autostart: false, () => {
+  with_tool(() => {
     write_files(parts[0])
     for sitting in parts[1..] { check_sitting(sitting) }
   })

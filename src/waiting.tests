@@ -2,7 +2,7 @@
 import io
 import sim
 import server/scenarios { HostProcess, main_host, read_file, run_command, start_command }
-import ./main
+import ./helpers { with_tool }
 
 const limit = 5s
 const tick = 100ms
@@ -58,7 +58,7 @@ fn while_folder_is_locked(scene: fn()) {
 }
 
 test "wherever another game is stuck, every command is answered in time" with scenarios {
-  scenarios.run(main.main, autostart: false, () => {
+  with_tool(() => {
     _ = run_command("--seed 1", input: "save ann\nbuy star\n")
     operation = each(1..=40)
     was_stuck = while_stuck(each("save bob\n", "load ann\nsleep\n"), operation, () => {
@@ -76,7 +76,7 @@ test "wherever another game is stuck, every command is answered in time" with sc
 }
 
 test "a save that gives up changes nothing, and can be tried again" with scenarios {
-  scenarios.run(main.main, autostart: false, () => {
+  with_tool(() => {
     game = start_game()
     for line in ["save ann", "mix"] { _ = ask(game, line) }
     while_folder_is_locked(() => {
@@ -91,7 +91,7 @@ test "a save that gives up changes nothing, and can be tried again" with scenari
 }
 
 test "a save goes through if its turn comes in time" with scenarios {
-  scenarios.run(main.main, autostart: false, () => {
+  with_tool(() => {
     game = start_game()
     while_folder_is_locked(() => {
       game.type_text("save bob\n")
@@ -105,7 +105,7 @@ test "a save goes through if its turn comes in time" with scenarios {
 }
 
 test "a move that gives up stands, and the season loses its name" with scenarios {
-  scenarios.run(main.main, autostart: false, () => {
+  with_tool(() => {
     while_ann_is_being_written(() => {
       game = start_game()
       _ = ask(game, "load ann")
@@ -124,7 +124,7 @@ test "a move that gives up stands, and the season loses its name" with scenarios
 
 test "a save that waits for the folder and then for its name has five seconds for both"
     with scenarios {
-  scenarios.run(main.main, autostart: false, () => {
+  with_tool(() => {
     while_ann_is_being_written(() => {
       scenarios.remove_file("seasons/ann.stall")
       game = start_game()

@@ -1,10 +1,7 @@
 #!/bin/sh
 # Runs the built program, $PROGRAM, in an empty folder.
 set -e
-
-expect_text() {
-  grep -qF -- "$1" out || { echo "expected '$1', but got: $(tail -n 20 out)"; exit 1; }
-}
+. "$(dirname "$0")/helpers.sh"
 
 "$PROGRAM" --help > out
 expect_text '--seed'

@@ -1,10 +1,7 @@
 #!/bin/sh
 # Saves and loads through the built program, $PROGRAM, for what a fake disk can't show.
 set -e
-
-expect_text() {
-  grep -qF -- "$1" out || { echo "expected '$1', but got: $(tail -n 20 out)"; exit 1; }
-}
+. "$(dirname "$0")/helpers.sh"
 
 wait_for_text() {
   for _ in $(seq 300); do
