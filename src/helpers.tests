@@ -1,7 +1,10 @@
-// The ways that tests play the game. Each takes its lines as one text, as a player would type them.
+// What the tests share: ways to play the game, and to look at the files that it leaves.
+import system { FakeDisk }
 import server/scenarios { run_command }
 import ./main
 import ./session { Session }
+
+with Fs = FakeDisk.new()
 
 // Types each line, and returns the answer to the last.
 pub fn say(edit sitting: Session, lines: Str) -> Text {
@@ -20,6 +23,11 @@ pub fn answer_to(lines: Str) -> Text {
   var sitting = Session(1)
   say(edit sitting, lines)
 }
+
+// What's in a season's file, on the test's fake disk.
+pub fn file(name: Str) -> Text? { Fs.files.get("seasons/{name}.stall")?.utf8_lossy() }
+
+pub fn has_move(name: Str, move: Str) -> Bool { (file(name) else "").contains("\n{move}\n") }
 
 // Runs `scene` on a simulated machine that has the real main installed.
 pub fn with_tool(scene: fn()) { scenarios.run(main.main, autostart: false, scene) }

@@ -1,12 +1,56 @@
-// Whatever has happened to a season's file, `quit` and `load` warn just when a move would be lost.
+// `quit` and `load` warn just when a move would be lost, whatever has happened to a season's file.
 import file_details
 import io
 import system { FakeDisk }
-import ./session { Session }
+import ./helpers { after_typing, file, has_move, say }
+import ./session { Reply, Session }
 
 with Fs, Disk, FileInfo, FileControl = FakeDisk.new()
 
 const ann: Path = "seasons/ann.stall"
+const ann_is_gone = "The saved copy of ann has gone or changed."
+const quit_warning = "This season isn't saved. Type save NAME, or quit again."
+
+test "quit goes straight through when there's nothing to lose" {
+  var sitting = after_typing(each("look", "roll", "mix\nsave ann", "save ann\nmix"))
+  expect sitting.respond("quit").is_last
+}
+
+test "an unsaved season takes a second quit, on the very next line" {
+  warning = Reply { lines: [quit_warning] }
+  var sitting = after_typing("save ann")
+  Fs.free_bytes = 0
+  _ = say(edit sitting, "mix")
+  expect sitting.respond("quit") == warning
+  _ = say(edit sitting, each("", "dance", "quit now", "help", "sleep", "save bob", "load ann"))
+  expect sitting.respond("quit") == warning
+  expect sitting.respond(each("quit", "exit")).is_last
+}
+
+test "load doesn't drop a season whose file has been cut short" {
+  var sitting = after_typing("save bob\nsave ann\nmix")
+  Fs.files["seasons/ann.stall"].truncate(30)
+  damaged = file("ann")
+  refusal = "This season isn't saved. Type save NAME first."
+  expect say(edit sitting, "load Bob!").starts_with("A name is 1 to 20")
+  expect say(edit sitting, "load {each("bob", "ann", "ghost")}") == "{ann_is_gone}\n{refusal}"
+  expect say(edit sitting, "load bob") == refusal
+  expect say(edit sitting, "quit") == quit_warning
+
+  _ = say(edit sitting, "save cat")
+  expect has_move("cat", "mix")
+  expect file("ann") == damaged
+}
+
+test "quit warns of a season whose file has been removed" {
+  var sitting = after_typing("save ann\nmix")
+  Fs.files.swap_remove("seasons/ann.stall")
+  expect sitting.respond("quit") == Reply { lines: [ann_is_gone, quit_warning] }
+  expect sitting.respond("quit").is_last
+  expect file("ann") is none
+}
+
+// The rest meddles with the file in generated ways.
 
 type Move = mix | roll | fill | undo | bake | sleep | market
 type Moves = List<Move> where it.size <= 8

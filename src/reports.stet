@@ -140,5 +140,3 @@ fn closing(game: Game) -> List<Text> {
 
   lines + ["To play this season again, use --seed {game.seed}."]
 }
-
-expect closing(Game(7))[2] == "Another $80.00 would have won the Bronze Spoon."

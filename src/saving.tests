@@ -2,18 +2,12 @@
 import file_details
 import io
 import system { FakeDisk }
-import ./helpers { after_typing, say }
-import ./session { Reply, Session }
+import ./helpers { after_typing, file, has_move, say }
+import ./session { Session }
 
 with Fs, Disk, FileInfo, FileControl = FakeDisk.new()
 
 const lost_ann = "Couldn't save ann. Type save and a new name to keep this season."
-const ann_is_gone = "The saved copy of ann has gone or changed."
-const quit_warning = "This season isn't saved. Type save NAME, or quit again."
-
-fn file(name: Str) -> Text? { Fs.files.get("seasons/{name}.stall")?.utf8_lossy() }
-
-fn has_move(name: Str, move: Str) -> Bool { (file(name) else "").contains("\n{move}\n") }
 
 test "nothing is written until the player saves" {
   _ = after_typing("load ann\nmix\nroll\nfill\nbake\nsave\nsave ../ann\nseasons\nsleep\nmarket")
@@ -236,45 +230,6 @@ test "a folder that can't be read isn't taken for an empty one" {
   file_details.chmod("seasons", 0)
   expect say(edit sitting, "seasons") == "The seasons folder can't be read."
   expect say(edit sitting, "load ann") == "The season called ann can't be read."
-}
-
-test "quit goes straight through when there's nothing to lose" {
-  var sitting = after_typing(each("look", "roll", "mix\nsave ann", "save ann\nmix"))
-  expect sitting.respond("quit").is_last
-}
-
-test "an unsaved season takes a second quit, on the very next line" {
-  warning = Reply { lines: [quit_warning] }
-  var sitting = after_typing("save ann")
-  Fs.free_bytes = 0
-  _ = say(edit sitting, "mix")
-  expect sitting.respond("quit") == warning
-  _ = say(edit sitting, each("", "dance", "quit now", "help", "sleep", "save bob", "load ann"))
-  expect sitting.respond("quit") == warning
-  expect sitting.respond(each("quit", "exit")).is_last
-}
-
-test "load doesn't drop a season whose file has been cut short" {
-  var sitting = after_typing("save bob\nsave ann\nmix")
-  Fs.files["seasons/ann.stall"].truncate(30)
-  ann = file("ann")
-  refusal = "This season isn't saved. Type save NAME first."
-  expect say(edit sitting, "load Bob!").starts_with("A name is 1 to 20")
-  expect say(edit sitting, "load {each("bob", "ann", "ghost")}") == "{ann_is_gone}\n{refusal}"
-  expect say(edit sitting, "load bob") == refusal
-  expect say(edit sitting, "quit") == quit_warning
-
-  _ = say(edit sitting, "save cat")
-  expect has_move("cat", "mix")
-  expect file("ann") == ann
-}
-
-test "quit warns of a season whose file has been removed" {
-  var sitting = after_typing("save ann\nmix")
-  Fs.files.swap_remove("seasons/ann.stall")
-  expect sitting.respond("quit") == Reply { lines: [ann_is_gone, quit_warning] }
-  expect sitting.respond("quit").is_last
-  expect file("ann") is none
 }
 
 test "wherever a first save fails, it leaves the name free" {

@@ -157,18 +157,6 @@ test "looking around changes nothing" {
   expect sitting == before
 }
 
-fn shapes_cut(sitting: Session) -> List<Shape> {
-  sitting.season.game.kitchen.cookies_so_far().map(cookie => cookie.shape)
-}
-
-test "a cut is lifted by its letter, or else it's the latest" {
-  cut = "buy star\nbuy moon\nmix\nroll\nstar d2\nsquare f5\nmoon c5\n"
-  expect shapes_cut(after_typing(cut + "lift a")) == [:square, :moon]
-  expect shapes_cut(after_typing(cut + "lift b")) == [:star, :moon]
-  expect shapes_cut(after_typing(cut + each("lift c", "lift"))) == [:star, :square]
-  expect shapes_cut(after_typing(cut + "lift d")) == [:star, :square, :moon]
-}
-
 test "the sheet in the README is the one that's printed" {
   var sitting = after_typing("buy star\nbuy rabbit\nmix\nroll\nstar d2")
   expect say(edit sitting, "apprentice") == """

@@ -1,10 +1,25 @@
-// Follows each cut's letter from one drawing to the next, knowing only what's on the screen.
+// Which cut `lift` takes, and the letters that name the cuts.
 import system { FakeDisk }
 import ./helpers { after_typing, say }
 import ./session { Session }
-import ./shapes { Turn }
+import ./shapes { Shape, Turn }
 
 with Fs, Disk, FileInfo, FileControl = FakeDisk.new()
+
+fn shapes_cut(sitting: Session) -> List<Shape> {
+  sitting.season.game.kitchen.cookies_so_far().map(cookie => cookie.shape)
+}
+
+test "a cut is lifted by its letter, or else it's the latest" {
+  cut = "buy star\nbuy moon\nmix\nroll\nstar d2\nsquare f5\nmoon c5\n"
+  expect shapes_cut(after_typing(cut + "lift a")) == [:square, :moon]
+  expect shapes_cut(after_typing(cut + "lift b")) == [:star, :moon]
+  expect shapes_cut(after_typing(cut + each("lift c", "lift"))) == [:star, :square]
+  expect shapes_cut(after_typing(cut + "lift d")) == [:star, :square, :moon]
+}
+
+// The rest follows each cut's letter from one drawing to the next, knowing only what's on the
+// screen.
 
 const alphabet = "ABCDEFGHIJKLMNOPQRSTUVWXYZ"
 
