@@ -19,7 +19,7 @@ pub fn plan(sheet: Sheet, cutters: [Shape], baskets: [Basket]) -> List<Cut> {
     while stamp_first_fit(edit trial, shape) {}
   }
 
-  copy trial.cuts[sheet.cuts.size..]
+  trial.cuts[sheet.cuts.size..].map(each => each.cut)
 }
 
 // Only counts the customers who would enjoy this dough.

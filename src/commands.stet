@@ -28,7 +28,7 @@ pub table Mistake | message: Str {
   spot            | "Name a square by its column and row, as in d2."
   turn            | "A cutter can point up, right, down or left."
   amount          | "An amount of dough is a number of squares, from 1 to 64."
-  cut             | "Name a cut by its letter, as in: lift B"
+  letter          | "Name a cut by its letter, as in: lift B"
   name            | "A name is 1 to 20 letters, digits or hyphens, as in: save ann"
 }
 
@@ -61,7 +61,7 @@ pub fn parse(line: Str) -> Command {
     }
     "lift" | "undo" => {
       check_at_most(1, rest)
-      :act(:lift(if rest.first() is some(letter) { parse_cut(letter) } else { none }))
+      :act(:lift(if rest.first() is some(letter) { parse_letter(letter) } else { none }))
     }
     "stamp" => parse_stamp(rest)
     "save" => :save(parse_name(rest))
@@ -130,8 +130,8 @@ fn parse_amount(words: [Str], index: Int) -> Size? {
   amount
 }
 
-fn parse_cut(word: Str) -> Letter {
-  if word.size != 1 or word[0] is not 'a'..='z' { fail Mistake.cut }
+fn parse_letter(word: Str) -> Letter {
+  if word.size != 1 or word[0] is not 'a'..='z' { fail Mistake.letter }
   Letter(word[0] - 'a')
 }
 
@@ -150,7 +150,7 @@ pub fn spell(action: Action) -> Text {
     :apprentice(none) => "apprentice"
     :apprentice(some(shape)) => "apprentice {shape.name}"
     :lift(none) => "lift"
-    :lift(some(letter)) => "lift {drawing.cut_name(letter).lower_ascii()}"
+    :lift(some(letter)) => "lift {drawing.letter_name(letter).lower_ascii()}"
     :bake => "bake"
     :trash => "trash"
     :sleep => "sleep"

@@ -23,7 +23,7 @@ expect parse("star") fails :stamp_usage
 expect parse("buy") fails :shape
 expect parse("stamp blob d2") fails :shape
 expect parse("star d2 sideways") fails :turn
-expect parse("lift 2") fails :cut
+expect parse("lift 2") fails :letter
 
 test "a square has a letter and a row" {
   spot = each("d", "2d", "d0", "d-1", "é2", "dé", "d9223372036854775807", "d99999999999999999999")

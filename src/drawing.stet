@@ -7,7 +7,7 @@ const turn_width = 12
 
 fn column_name(column: Int) -> Str { alphabet[column..column + 1] }
 
-pub fn cut_name(letter: Letter) -> Text { alphabet[Int(letter)..Int(letter) + 1].upper_ascii() }
+pub fn letter_name(letter: Letter) -> Text { alphabet[Int(letter)..Int(letter) + 1].upper_ascii() }
 
 // A cutter can stick out past the squares that have names.
 pub fn spot_name(spot: Spot) -> Text? {
@@ -31,8 +31,8 @@ pub fn sheet_lines(sheet: Sheet) -> List<Text> {
 }
 
 fn square_mark(sheet: Sheet, spot: Spot) -> Text {
-  if sheet.cuts.find_where(cut => cut.spots.has(spot)) is some(index) {
-    return cut_name(sheet.letters[index]).repeat(2)
+  if sheet.cuts.first_where(each => each.cut.spots.has(spot)) is some(found) {
+    return letter_name(found.letter).repeat(2)
   }
 
   if sheet.outline.has(spot) { " ." } else { "  " }

@@ -2,13 +2,13 @@
 import random
 import ./apprentice
 import ./customers { Customer, Order }
-import ./kitchen { Kitchen, cuts_on, letters_on }
+import ./kitchen { Kitchen, cuts_on }
 import ./market { Market }
 import ./orders { carries_orders_over, first_orders, has_one_each, leavers, next_orders }
 import ./rolling { max_sheet_squares }
 import ./rules
 import ./shapes { Cut, Shape, Spot, Turn }
-import ./sheet { Letter, adds_letters }
+import ./sheet { Letter, adds_just, lifts_just, only_adds, place_to_lift }
 
 pub const season_weeks = 6
 pub const starting_cents = 2000
@@ -89,26 +89,17 @@ pub fn Game.act(edit self, action: Action) {
   }
 
   claim if succeeds and action is :stamp(shape, spot, turn) {
-    identical(cuts_on(@kitchen.board), cuts + [Cut(shape, turn, spot)])
+    adds_just(Cut(shape, turn, spot), cuts, cuts_on(@kitchen.board))
   }
 
-  claim if old @week <= 6 and action is :lift(letter) {
-    place = rules.place_to_lift(letter, old @kitchen.board)
-    succeeds == (place is not none)
-      and if place is some(at) { identical(cuts_on(@kitchen.board), cuts.without(at)) }
+  claim if action is :lift(letter) {
+    succeeds == (old @week <= 6 and place_to_lift(letter, cuts) is not none)
+      and if succeeds { lifts_just(letter, cuts, cuts_on(@kitchen.board)) }
   }
 
   // A cut keeps its letter until it's lifted or baked, and a new one takes the first that's free.
-  claim if succeeds {
-    rules.keeps_letters(action, old @kitchen.board, @kitchen.board)
-  }
-
-  claim if action is not :lift(_) | :bake {
-    adds_letters(letters_on(old @kitchen.board), letters_on(@kitchen.board))
-  }
-
-  // The apprentice only adds to the player's cuts.
-  claim if action is :apprentice(_) { cuts.is_prefix_of(cuts_on(@kitchen.board)) }
+  // So the apprentice only adds to the player's cuts.
+  claim if action is not :lift(_) | :bake { only_adds(cuts, cuts_on(@kitchen.board)) }
 
   // A blend takes the scraps that it's given, or the usual number, and fresh dough tops it up.
   claim if action is :blend(amount, none) {
@@ -220,8 +211,8 @@ fn Game.call_apprentice(edit self, only: Shape?) {
   cuts = apprentice.plan(sheet, cutters, @forecast().baskets)
   if cuts.is_empty() { fail Refusal.no_gap }
   for at, cut in cuts {
-    invariant identical(cuts_on(@kitchen.board), cuts_on(old @kitchen.board) + cuts[..at])
-    invariant adds_letters(letters_on(old @kitchen.board), letters_on(@kitchen.board))
+    invariant cuts_on(@kitchen.board).size == cuts_on(old @kitchen.board).size + at
+    invariant only_adds(cuts_on(old @kitchen.board), cuts_on(@kitchen.board))
 
     @kitchen.stamp(cut) catch _ { panic("the plan was tried on a copy of this sheet") }
   }

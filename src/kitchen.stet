@@ -1,9 +1,8 @@
 // Everywhere that dough can be, and the only ways that it moves from one place to another.
 import ./dough { Dough, handling }
 import ./rolling { SheetSquares, max_sheet_squares }
-import ./rules
 import ./shapes { Cut, Shape }
-import ./sheet { Letter, Sheet, adds_letters }
+import ./sheet { Letter, LetteredCut, Sheet, adds_just, lifts_just, place_to_lift }
 
 pub const batch_squares = 48
 
@@ -31,7 +30,6 @@ pub type Kitchen {
 pub table Refusal | message: Str {
   board_in_use    | "There's a sheet on the board. Bake it first."
   no_sheet        | "There's no sheet on the board. Roll one out first."
-  no_such_cut     | "There's no such cut to lift."
   too_few_scraps  | "There aren't enough scraps in the bowl."
   too_few_fresh   | "There isn't enough fresh dough. Mix a batch first."
   sheet_size      | "A sheet takes from 4 to 64 squares of dough."
@@ -39,12 +37,8 @@ pub table Refusal | message: Str {
 
 pub fn squares_on(board: Sheet?) -> Size { board?.outline.size else 0 }
 
-pub spec fn cuts_on(board: Sheet?) -> [Cut] {
+pub spec fn cuts_on(board: Sheet?) -> [LetteredCut] {
   if board is some(sheet) { sheet.cuts } else { [] }
-}
-
-pub spec fn letters_on(board: Sheet?) -> [Letter] {
-  if board is some(sheet) { sheet.letters } else { [] }
 }
 
 // All the toughness in the kitchen, added up over its squares. Fresh dough has none.
@@ -56,9 +50,9 @@ pub spec fn handling_in(kitchen: Kitchen) -> Int {
 
 // One cookie for each cut, with that cut's shape and size and the sheet's toughness.
 pub spec fn are_cut_from(cookies: [Cookie], sheet: Sheet) -> Bool {
-  cookies.size == sheet.cuts.size and every at, cut in sheet.cuts {
-    cookies[at].shape == cut.shape
-      and cookies[at].squares == cut.spots.size
+  cookies.size == sheet.cuts.size and every at, each in sheet.cuts {
+    cookies[at].shape == each.cut.shape
+      and cookies[at].squares == each.cut.spots.size
       and cookies[at].toughness == sheet.toughness
   }
 }
@@ -122,29 +116,21 @@ pub fn Kitchen.roll(edit self, scraps: Size, fresh: Size, seed: Int) {
 pub fn Kitchen.stamp(edit self, cut: Cut) {
   claim succeeds == (old @board is some(sheet) and sheet.fits(cut))
   claim if fails { identical(self, old self) }
-  claim if succeeds { identical(cuts_on(@board), cuts_on(old @board) + [cut]) }
-  claim adds_letters(letters_on(old @board), letters_on(@board))
+  claim if succeeds { adds_just(cut, cuts_on(old @board), cuts_on(@board)) }
   claim @board?.toughness == (old @board)?.toughness and @bowl == old @bowl
 
   edit sheet = @board else fail Refusal.no_sheet
   sheet.stamp(cut)
 }
 
-// Lifts the cut with that letter, or else the latest.
 pub fn Kitchen.lift(edit self, letter: Letter?) {
-  spec place = rules.place_to_lift(letter, old @board)
-  claim succeeds == (place is not none)
+  claim succeeds == (place_to_lift(letter, cuts_on(old @board)) is not none)
   claim if fails { identical(self, old self) }
-  claim if place is some(at) {
-    identical(cuts_on(@board), cuts_on(old @board).without(at))
-      and letters_on(@board) == letters_on(old @board).without(at)
-  }
-
+  claim if succeeds { lifts_just(letter, cuts_on(old @board), cuts_on(@board)) }
   claim @board?.toughness == (old @board)?.toughness and @bowl == old @bowl
 
   edit sheet = @board else fail Refusal.no_sheet
-  chosen = letter else sheet.letters.last() else fail Refusal.no_such_cut
-  sheet.lift(sheet.letters.find(chosen) else fail Refusal.no_such_cut)
+  sheet.lift(letter)
 }
 
 // Bakes each cut, and puts what's left of the sheet in the scrap bowl.
@@ -174,9 +160,9 @@ pub fn Kitchen.cookies_so_far(self) -> List<Cookie> {
 fn cookies_from(sheet: Sheet) -> List<Cookie> {
   claim are_cut_from(result, sheet)
 
-  sheet.cuts.map(cut => Cookie {
-    shape: cut.shape,
-    squares: cut.spots.size,
+  sheet.cuts.map(each => Cookie {
+    shape: each.cut.shape,
+    squares: each.cut.spots.size,
     toughness: sheet.toughness,
   })
 }

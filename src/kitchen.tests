@@ -35,7 +35,7 @@ test "a roll needs a free board and enough dough" {
   expect kitchen.roll(17, 48, seed: 2) fails Refusal.sheet_size
   kitchen.roll(16, 48, seed: 2)
   expect kitchen.roll(4, 0, seed: 2) fails Refusal.board_in_use
-  expect kitchen.lift(none) fails Refusal.no_such_cut
+  expect kitchen.lift(none) fails sheet.Refusal.no_such_cut
 }
 
 test "dough that's left on market day goes in the trash" {

@@ -43,8 +43,8 @@ fn model_of(game: Game) -> Model {
     scrap_toughness: if kitchen.bowl.squares == 0 { 0 } else { kitchen.bowl.toughness },
     sheet: kitchen.board?.outline.size else 0,
     sheet_toughness: kitchen.board?.toughness else 0,
-    cuts: kitchen.board.map(sheet => sheet.cuts.map(cut => cut.shape)) else [],
-    letters: kitchen.board.map(sheet => sheet.letters.map(letter => Int(letter))) else [],
+    cuts: kitchen.board.map(sheet => sheet.cuts.map(each => each.cut.shape)) else [],
+    letters: kitchen.board.map(sheet => sheet.cuts.map(each => Int(each.letter))) else [],
     rack: kitchen.rack.map(cookie => (cookie.shape, Int(cookie.toughness))),
     trashed: kitchen.trashed,
   }

@@ -3,36 +3,14 @@
 import ./customers { Basket, Customer, Order, opinion_by_toughness }
 import ./dough
 import ./game { Action, Game }
-import ./kitchen { Kitchen, are_cut_from, cuts_on, handling_in, letters_on }
+import ./kitchen { Kitchen, are_cut_from, cuts_on, handling_in }
 import ./market { Market, walk_up_price }
 import ./orders { is_perfect, worth }
-import ./sheet { Letter, Sheet }
 
 // Whether this is the action that takes the week a step nearer to its end.
 pub spec fn moves_on(action: Action, game: Game) -> Bool {
   if game.kitchen.board is not none { return action is :bake }
   if game.day is :friday { action is :sleep } else { action is :market }
-}
-
-// Where the cut with that letter comes among the cuts, or else where the latest does.
-pub spec fn place_to_lift(letter: Letter?, board: Sheet?) -> Int? {
-  if letter is some(named) { return letters_on(board).find(named) }
-  if cuts_on(board).is_empty() { none } else { cuts_on(board).size - 1 }
-}
-
-// A letter goes on naming the same cut, unless that very cut is lifted or the sheet is baked.
-pub spec fn keeps_letters(action: Action, before: Sheet?, after: Sheet?) -> Bool {
-  letters = letters_on(before)
-  action is :bake or every at, letter in letters {
-    is_lifted = action is :lift(named) and (named else letters[letters.size - 1]) == letter
-    if is_lifted {
-      not letters_on(after).has(letter)
-    } else {
-      any now, same in letters_on(after) {
-        same == letter and identical(cuts_on(after)[now], cuts_on(before)[at])
-      }
-    }
-  }
 }
 
 // Only mixing makes dough, and it only leaves the kitchen by the trash or the market. A Kitchen's

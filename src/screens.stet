@@ -38,7 +38,10 @@ pub fn board(game: Game) -> List<Text> {
   sheet = game.kitchen.board else return ["The board is empty."]
   var notes: List<Text> = ["This sheet is {texture(sheet.toughness)}."]
   notes.push("{sheet.uncut.size} of {sheet.outline.size} squares are uncut.")
-  if not sheet.cuts.is_empty() { notes.push("Cut: {tally(sheet.cuts.map(cut => cut.shape))}") }
+  if not sheet.cuts.is_empty() {
+    notes.push("Cut: {tally(sheet.cuts.map(each => each.cut.shape))}")
+  }
+
   short = game.forecast().baskets.filter(basket => basket.shortfall() > 0)
   notes.push(if short.is_empty() { "Every order is covered." } else { "Still wanted:" })
   for basket in short { notes.push("  {wanted(basket.shortfall(), basket)}") }

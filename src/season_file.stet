@@ -67,7 +67,7 @@ fn parse_heading(line: Str) -> (Version, u32)? {
 fn meaning(action: Action, version: Version, game: Game) -> Action? {
   if version is :by_place and action is :lift(some(place)) {
     sheet = try game.kitchen.board
-    return :lift(try sheet.letters.get(Int(place)))
+    return :lift((try sheet.cuts.get(Int(place))).letter)
   }
 
   action

@@ -9,7 +9,7 @@ import ./reports
 import ./screens { money }
 import ./season { Season }
 import ./shapes { Spot }
-import ./sheet { Misfit }
+import ./sheet
 import ./shelf { Slot }
 
 const quit_warning = "This season isn't saved. Type save NAME, or quit again."
@@ -100,7 +100,7 @@ fn Session.act(edit self, action: Action) -> Reply {
     message = match e {
       game.Refusal(refusal) => explain_refusal(refusal)
       kitchen.Refusal(refusal) => copy refusal.message
-      Misfit(misfit) => explain_misfit(misfit)
+      sheet.Refusal(refusal) => explain_sheet_refusal(refusal)
     }
 
     return Reply { lines: [message] }
@@ -273,10 +273,11 @@ fn explain_refusal(refusal: game.Refusal) -> Text {
   }
 }
 
-fn explain_misfit(misfit: Misfit) -> Text {
-  match misfit {
+fn explain_sheet_refusal(refusal: sheet.Refusal) -> Text {
+  match refusal {
     :hangs_off(spot) => "That would hang off the sheet{at_spot(spot)}."
     :overlaps(spot) => "That would overlap another cookie{at_spot(spot)}."
+    :no_such_cut => "There's no such cut to lift."
   }
 }
 

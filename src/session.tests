@@ -44,9 +44,9 @@ fn check_drawing(stall: Game) {
   sheet = stall.kitchen.board else return
   picture = drawing.sheet_lines(sheet)[1..].join("\n")
   var squares = picture.count(".")
-  for index, cut in sheet.cuts {
-    area = cut.shape.picture.count("#")
-    expect picture.count(drawing.cut_name(sheet.letters[index])) == 2 * area
+  for each in sheet.cuts {
+    area = each.cut.shape.picture.count("#")
+    expect picture.count(drawing.letter_name(each.letter)) == 2 * area
     squares += area
   }
 

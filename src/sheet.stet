@@ -6,80 +6,99 @@ import ./shapes { Cut, Spot }
 // What a cut is called, counting from 0 for A. It says nothing about the cut's place in `cuts`.
 pub type Letter = distinct Int where 0 <= Int(it)
 
-// The cuts are oldest first, and `letters` has the letter of each.
+pub data LetteredCut { letter: Letter, cut: Cut }
+
+// The cuts are oldest first.
 pub type Sheet {
   pub readonly outline: Set<Spot>,
   pub readonly uncut: Set<Spot>,
-  pub readonly cuts: List<Cut>,
-  pub readonly letters: List<Letter>,
+  pub readonly cuts: List<LetteredCut>,
   pub readonly toughness: Size,
 }
   // No cut hangs off the sheet.
-  claim every cut in @cuts {
-    every spot in cut.spots { @outline.has(spot) and not @uncut.has(spot) }
+  claim every each in @cuts {
+    every spot in each.cut.spots { @outline.has(spot) and not @uncut.has(spot) }
   }
 
   // No two cuts overlap.
   claim every i in 0..@cuts.size {
     every j in 0..i {
-      every spot in @cuts[i].spots { not @cuts[j].spots.has(spot) }
+      every spot in @cuts[i].cut.spots { not @cuts[j].cut.spots.has(spot) }
     }
   }
 
   // Every square is either in a cut or left over.
   claim every spot in @uncut { @outline.has(spot) }
-  claim @uncut.size + @cuts.sum(cut => cut.spots.size) == @outline.size
+  claim @uncut.size + @cuts.sum(each => each.cut.spots.size) == @outline.size
 
   // Each cut has a letter of its own.
-  claim @letters.size == @cuts.size
-  claim every i in 0..@letters.size {
-    every j in 0..i { @letters[i] != @letters[j] }
+  claim every i in 0..@cuts.size {
+    every j in 0..i { @cuts[i].letter != @cuts[j].letter }
   }
 
-// The letters that were there are as they were, and each new one was the first that was free.
-pub spec fn adds_letters(before: [Letter], after: [Letter]) -> Bool {
+// The cuts that were there are as they were, and each new one took the first letter that was free.
+pub spec fn only_adds(before: [LetteredCut], after: [LetteredCut]) -> Bool {
   before.is_prefix_of(after)
-    and every at in before.size..after.size { is_first_free(after[at], after[..at]) }
+    and every at in before.size..after.size { is_first_free(after[at].letter, after[..at]) }
 }
 
-spec fn is_first_free(letter: Letter, taken: [Letter]) -> Bool {
-  not taken.has(letter) and every earlier: Letter {
-    if Int(earlier) < Int(letter) { taken.has(earlier) }
+pub spec fn adds_just(cut: Cut, before: [LetteredCut], after: [LetteredCut]) -> Bool {
+  only_adds(before, after)
+    and after.size == before.size + 1
+    and identical(after[before.size].cut, cut)
+}
+
+spec fn is_first_free(letter: Letter, cuts: [LetteredCut]) -> Bool {
+  not is_taken(letter, cuts) and every earlier: Letter {
+    if Int(earlier) < Int(letter) { is_taken(earlier, cuts) }
   }
 }
 
-pub type Misfit = hangs_off(Spot) | overlaps(Spot)
+spec fn is_taken(letter: Letter, cuts: [LetteredCut]) -> Bool {
+  any each in cuts { each.letter == letter }
+}
+
+// Where the cut with that letter comes among the cuts, or else where the latest does.
+pub spec fn place_to_lift(letter: Letter?, cuts: [LetteredCut]) -> Int? {
+  if letter is some(named) { return cuts.find_where(each => each.letter == named) }
+  if cuts.is_empty() { none } else { cuts.size - 1 }
+}
+
+// That cut has gone, and the others are as they were, letters and all.
+pub spec fn lifts_just(letter: Letter?, before: [LetteredCut], after: [LetteredCut]) -> Bool {
+  place_to_lift(letter, before) is some(at) and identical(after, before.without(at))
+}
+
+pub type Refusal = hangs_off(Spot) | overlaps(Spot) | no_such_cut
 
 pub fn Sheet.new(take outline: Set<Spot>, toughness: Size) -> Sheet {
   claim result.outline.size == (old outline).size and result.toughness == toughness
   claim result.cuts.is_empty()
 
-  Sheet { outline, uncut: outline, cuts: [], letters: [], toughness }
+  Sheet { outline, uncut: outline, cuts: [], toughness }
 }
 
 pub fn Sheet.fits(self, cut: Cut) -> Bool { @uncut.has_all(cut.spots) }
 
 pub fn Sheet.stamp(edit self, cut: Cut) {
   claim succeeds == (old self).fits(cut)
-  claim if succeeds { identical(@cuts, old @cuts + [cut]) } else { identical(self, old self) }
-  claim if succeeds { adds_letters(old @letters, @letters) }
+  claim if succeeds { adds_just(cut, old @cuts, @cuts) } else { identical(self, old self) }
   claim identical(@outline, old @outline) and @toughness == old @toughness
 
   for spot in cut.spots {
-    if not @outline.has(spot) { fail Misfit.hangs_off(spot) }
-    if not @uncut.has(spot) { fail Misfit.overlaps(spot) }
+    if not @outline.has(spot) { fail Refusal.hangs_off(spot) }
+    if not @uncut.has(spot) { fail Refusal.overlaps(spot) }
   }
 
   remove_spots(edit @uncut, cut.spots)
-  @cuts.push(cut)
-  @letters.push(first_free(@letters))
+  @cuts.push(LetteredCut { letter: first_free(@cuts), cut })
 }
 
-fn first_free(taken: [Letter]) -> Letter {
-  claim is_first_free(result, taken)
+fn first_free(cuts: [LetteredCut]) -> Letter {
+  claim is_first_free(result, cuts)
 
   var number = 0
-  while taken.has(Letter(number)) { number += 1 }
+  while cuts.any(each => each.letter == Letter(number)) { number += 1 }
   Letter(number)
 }
 
@@ -102,15 +121,16 @@ fn remove_spots(edit spots: Set<Spot>, removed: Set<Spot>) {
   }
 }
 
-// Smooths a cut over, so that its squares can be cut again.
-pub fn Sheet.lift(edit self, index: Size) {
-  require index < @cuts.size
-  claim identical(@cuts, (old @cuts).without(index)) and @letters == (old @letters).without(index)
+// Smooths over the cut with that letter, or else the latest, so that its squares can be cut again.
+pub fn Sheet.lift(edit self, letter: Letter?) {
+  claim succeeds == (place_to_lift(letter, old @cuts) is not none)
+  claim if succeeds { lifts_just(letter, old @cuts, @cuts) } else { identical(self, old self) }
   claim identical(@outline, old @outline) and @toughness == old @toughness
 
-  cut = @cuts.remove(index)
-  @letters.remove(index)
-  @uncut.add_all(cut.spots)
+  place = @cuts.find_last_where(each => letter is none or each.letter == letter)
+    else fail Refusal.no_such_cut
+  lifted = @cuts.remove(place)
+  @uncut.add_all(lifted.cut.spots)
 }
 
 pub fn Sheet.scraps(self) -> Dough { Dough { squares: @uncut.size, toughness: @toughness } }

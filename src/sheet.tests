@@ -21,7 +21,7 @@ test "a star's tip fits between the feet of another" {
   expect sheet.scraps() == Dough { squares: 3 }
 }
 
-test "a misfit names the square that's in the way" {
+test "a cut that doesn't fit names the square that's in the way" {
   var sheet = rectangle(4, 2)
   sheet.stamp(cut_at(:square, 0, 0))
   expect sheet.stamp(cut_at(:square, 1, 0)) fails :overlaps(Spot { column: 1, row: 0 })
@@ -33,8 +33,8 @@ test "a lifted cut frees its squares" {
   var sheet = rectangle(4, 2)
   sheet.stamp(cut_at(:square, 0, 0))
   sheet.stamp(cut_at(:square, 2, 0))
-  sheet.lift(0)
-  expect sheet.cuts == [cut_at(:square, 2, 0)]
+  sheet.lift(Letter(0))
+  expect sheet.cuts == [LetteredCut { letter: Letter(1), cut: cut_at(:square, 2, 0) }]
   expect sheet.fits(cut_at(:square, 0, 0))
 }
 
@@ -45,10 +45,10 @@ test "each square is uncut or in exactly one cut" (moves: List<Move>) {
       :stamp(shape, turn, column, row) => {
         sheet.stamp(Cut(shape, turn, Spot { column, row })) catch _ {}
       }
-      :lift(index) => if index < sheet.cuts.size { sheet.lift(index) }
+      :lift(index) => if index < sheet.cuts.size { sheet.lift(sheet.cuts[index].letter) }
     }
 
-    squares = sheet.uncut.keys() + sheet.cuts.flat_map(cut => cut.spots.keys())
+    squares = sheet.uncut.keys() + sheet.cuts.flat_map(each => each.cut.spots.keys())
     expect squares.size == 49
     expect Set.of(squares) == sheet.outline
   }
