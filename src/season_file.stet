@@ -28,12 +28,17 @@ const max_line_bytes = 64
 
 pub data Damaged {}
 
-pub fn encode(season: Season) -> Text { file_text(:by_letter, season.game.seed, season.moves) }
+pub fn encode(season: Season) -> Text {
+  var body = heading_line(:by_letter, season.game.seed)
+  for action in season.moves { body.add("{commands.spell(action)}\n") }
+  with_check(body)
+}
 
-fn file_text(version: Version, seed: u32, moves: [Action]) -> Text {
-  var text = "{version.heading}{seed}\n"
-  for action in moves { text.add("{commands.spell(action)}\n") }
-  text + "{check_label}{crc.crc32(0, text).hex(8)}\n"
+fn heading_line(version: Version, seed: u32) -> Text { "{version.heading}{seed}\n" }
+
+fn with_check(take body: Text) -> Text {
+  check = crc.crc32(0, body).hex(8)
+  body + "{check_label}{check}\n"
 }
 
 // Returns the season and the file's text. Only accepts a file that is, byte for byte, what its
@@ -44,17 +49,17 @@ pub fn decode(file: io.File) -> (Season, Text) {
   (season, expected)
 }
 
+// Also returns the text that the file should hold. That's built from the lines as they're read, and
+// not by `encode`, which would spell the lifts of a `by_place` file differently.
 fn replay(take input: io.Reader) -> (Season, Text) {
   (version, seed) = parse_heading(next_line(edit input)) else fail Damaged {}
-  var season = Season(seed), written = List<Action>()
+  var season = Season(seed), body = heading_line(version, seed)
   loop {
     line = next_line(edit input)
-    if line.starts_with(check_label) { return (season, file_text(version, seed, written)) }
-    command = commands.parse(line) catch _ { fail Damaged {} }
-    :act(action) = command else fail Damaged {}
-    meant = meaning(action, version, season.game) else fail Damaged {}
-    season.act(meant) catch _ { fail Damaged {} }
-    written.push(action)
+    if line.starts_with(check_label) { return (season, with_check(body)) }
+    action = parse_move(line, version, season.game) else fail Damaged {}
+    season.act(action) catch _ { fail Damaged {} }
+    body.add("{line}\n")
   }
 }
 
@@ -63,14 +68,22 @@ fn parse_heading(line: Str) -> (Version, u32)? {
   (version, try u32.of(try line.trim_prefix(version.heading).to_int()))
 }
 
-// The action that does today what this one did when it was written.
-fn meaning(action: Action, version: Version, game: Game) -> Action? {
-  if version is :by_place and action is :lift(some(place)) {
+// Returns none unless the line is a move, spelled just as the game writes it.
+fn parse_move(line: Str, version: Version, game: Game) -> Action? {
+  if version is :by_place and lifted_place(line) is some(place) {
     sheet = try game.kitchen.board
-    return :lift((try sheet.cuts.get(Int(place))).letter)
+    return :lift((try sheet.cuts.get(place)).letter)
   }
 
-  action
+  command = commands.parse(line) catch _ { return none }
+  :act(action) = command else return none
+  if commands.spell(action) == line { action } else { none }
+}
+
+// Reads `lift a` as place 0, `lift b` as place 1, and so on.
+fn lifted_place(line: Str) -> Int? {
+  [mark] = (try line.strip_prefix("lift ")).bytes else return none
+  if mark is 'a'..='z' { mark - 'a' } else { none }
 }
 
 fn next_line(edit input: io.Reader) -> Text {

@@ -56,13 +56,14 @@ test "a season with no moves comes back, whatever its seed" {
 }
 
 test "a file that's cut short anywhere is refused" {
-  saved = file_text(each(Version.all), 1, after_typing(moves).season.moves)
+  saved = forged("{each(Version.all).heading}1\n{moves}\n")
+  expect read_back(saved) is not none
   for size in 0..saved.size { expect read_back(saved[..size]) is none }
 }
 
 test "a file with any one bit changed is refused" {
-  saved =
-    file_text(each(Version.all), 1, after_typing("mix\nroll 20\nsquare c2\nlift").season.moves)
+  saved = forged("{each(Version.all).heading}1\nmix\nroll 20\nstamp square c2 up\nlift\n")
+  expect read_back(saved) is not none
   for at in 0..saved.size {
     for bit in 0..8 {
       var altered = copy saved.bytes
@@ -110,6 +111,13 @@ test "a right checksum doesn't let a file break the rules" {
 
   expect read_back(forged("{start}{cheat}\n")) is none
   expect read_back(forged("{heading}{each("-1", "4294967296", "")}\n")) is none
+}
+
+test "a right checksum doesn't let in a move that the game would spell differently" {
+  start = "{each(Version.all).heading}1\nmix\nroll\nstamp square c2 up\n"
+  expect read_back(forged(start + "lift a\n")) is not none
+  line = each("lift A", "lift  a", "lift a ", "lift aa", "undo a", "undo", "fill", "square e2")
+  expect read_back(forged("{start}{line}\n")) is none
 }
 
 test "no bytes crash the reader" (junk: List<u8>, line: Text) {
