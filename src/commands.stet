@@ -1,11 +1,12 @@
-// Reads a line that the player typed, and spells an action as such a line.
+// Reads a line that the player typed, and spells and reads the moves in a saved season.
 import ./drawing
 import ./game { Action }
+import ./season { TypedMove }
 import ./shapes { Shape, Spot, Turn }
 import ./sheet { Letter }
 
 pub type Command =
-  | act(Action)
+  | play(TypedMove)
   | look
   | orders
   | cutters
@@ -35,52 +36,71 @@ pub table Mistake | message: Str {
 pub fn parse(line: Str) -> Command {
   lowered = line.lower_ascii()
   words = lowered.words().list()
-  verb = words.first() else return :look
-  rest = words[1..]
-
-  match verb {
-    "buy" => {
-      check_at_most(1, rest)
-      :act(:buy(parse_shape(rest.first() else fail Mistake.shape)))
-    }
-    "apprentice" | "fill" => {
-      check_at_most(1, rest)
-      :act(:apprentice(if rest.first() is some(shape) { parse_shape(shape) } else { none }))
-    }
-    "roll" => {
-      check_at_most(1, rest)
-      :act(:roll(parse_amount(rest, 0)))
-    }
-    "reroll" => {
-      check_at_most(1, rest)
-      :act(:reroll(parse_amount(rest, 0)))
-    }
-    "blend" => {
-      check_at_most(2, rest)
-      :act(:blend(parse_amount(rest, 0), parse_amount(rest, 1)))
-    }
-    "lift" | "undo" => {
-      check_at_most(1, rest)
-      :act(:lift(if rest.first() is some(letter) { parse_letter(letter) } else { none }))
-    }
-    "stamp" => parse_stamp(rest)
-    "save" => :save(parse_name(rest))
-    "load" => :load(parse_name(rest))
-    else => {
-      if shape_named(verb) is not none { return parse_stamp(words) }
-      command = one_word_command(verb) else fail Mistake.unknown_command
-      check_at_most(0, rest)
+  match words[..] {
+    [] => :look
+    ["blend"] => :play(:plain_blend)
+    ["save", ..] => :save(parse_name(words[1..]))
+    ["load", ..] => :load(parse_name(words[1..]))
+    [verb, ..] => {
+      command = one_word_command(verb) else return :play(:exact(parse_action(words)))
+      check_at_most(0, words[1..])
       command
     }
   }
 }
 
+// Reads a line that `spell` wrote. There, `blend` with no amounts is the usual blend.
+pub fn parse_saved(line: Str) -> Action { parse_action(line.words().list()) }
+
+fn parse_action(words: [Str]) -> Action {
+  verb = words.first() else fail Mistake.unknown_command
+  rest = words[1..]
+
+  match verb {
+    "buy" => {
+      check_at_most(1, rest)
+      :buy(parse_shape(rest.first() else fail Mistake.shape))
+    }
+    "apprentice" | "fill" => {
+      check_at_most(1, rest)
+      :apprentice(if rest.first() is some(shape) { parse_shape(shape) } else { none })
+    }
+    "roll" => {
+      check_at_most(1, rest)
+      :roll(parse_amount(rest, 0))
+    }
+    "reroll" => {
+      check_at_most(1, rest)
+      :reroll(parse_amount(rest, 0))
+    }
+    "blend" => {
+      check_at_most(2, rest)
+      :blend(parse_amount(rest, 0), parse_amount(rest, 1))
+    }
+    "lift" | "undo" => {
+      check_at_most(1, rest)
+      :lift(if rest.first() is some(letter) { parse_letter(letter) } else { none })
+    }
+    "stamp" => parse_stamp(rest)
+    else => {
+      if shape_named(verb) is not none { return parse_stamp(words) }
+      action = one_word_action(verb) else fail Mistake.unknown_command
+      check_at_most(0, rest)
+      action
+    }
+  }
+}
+
+table one_word_action(word: Str) -> Action? {
+  "mix"    => :mix
+  "bake"   => :bake
+  "trash"  => :trash
+  "sleep"  => :sleep
+  "market" => :market
+  else     => none
+}
+
 table one_word_command(word: Str) -> Command? {
-  "mix"               => :act(:mix)
-  "bake"              => :act(:bake)
-  "trash"             => :act(:trash)
-  "sleep"             => :act(:sleep)
-  "market"            => :act(:market)
   "orders"            => :orders
   "look"              => :look
   "cutters" or "shop" => :cutters
@@ -94,10 +114,10 @@ fn check_at_most(count: Int, words: [Str]) {
   if words.size > count { fail Mistake.extra_words }
 }
 
-fn parse_stamp(words: [Str]) -> Command {
+fn parse_stamp(words: [Str]) -> Action {
   [shape, spot, ..] = words else fail Mistake.stamp_usage
   check_at_most(3, words)
-  :act(:stamp(parse_shape(shape), parse_spot(spot), parse_turn(words.get(2) else "up")))
+  :stamp(parse_shape(shape), parse_spot(spot), parse_turn(words.get(2) else "up"))
 }
 
 fn parse_name(words: [Str]) -> Name {
@@ -135,7 +155,7 @@ fn parse_letter(word: Str) -> Letter {
   Letter(word[0] - 'a')
 }
 
-// The line that `parse` reads as this action. Every action that it can give has one.
+// The line that `parse_saved` reads as this action. Every action that can be typed has one.
 pub fn spell(action: Action) -> Text {
   match action {
     :buy(shape) => "buy {shape.name}"

@@ -1,16 +1,20 @@
 const d2 = Spot { column: 3, row: 1 }
 
-expect parse("stamp star d2") == :act(:stamp(:star, d2, :up))
-expect parse("  Rabbit   D2  left ") == :act(:stamp(:rabbit, d2, :left))
-expect parse("swan d2 r") == :act(:stamp(:swan, d2, :right))
-expect parse("buy stars") == :act(:buy(:star))
-expect parse("roll") == :act(:roll(none))
-expect parse("reroll 20") == :act(:reroll(20))
-expect parse("blend 10 30") == :act(:blend(10, 30))
-expect parse("lift B") == :act(:lift(Letter(1)))
-expect parse("undo") == :act(:lift(none))
-expect parse("apprentice") == :act(:apprentice(none))
-expect parse("fill stars") == :act(:apprentice(:star))
+fn exactly(action: Action) -> Command { :play(:exact(action)) }
+
+expect parse("stamp star d2") == exactly(:stamp(:star, d2, :up))
+expect parse("  Rabbit   D2  left ") == exactly(:stamp(:rabbit, d2, :left))
+expect parse("swan d2 r") == exactly(:stamp(:swan, d2, :right))
+expect parse("buy stars") == exactly(:buy(:star))
+expect parse("roll") == exactly(:roll(none))
+expect parse("reroll 20") == exactly(:reroll(20))
+expect parse("blend 10 30") == exactly(:blend(10, 30))
+expect parse(" Blend ") == :play(:plain_blend)
+expect parse_saved("blend") == :blend(none, none)
+expect parse("lift B") == exactly(:lift(Letter(1)))
+expect parse("undo") == exactly(:lift(none))
+expect parse("apprentice") == exactly(:apprentice(none))
+expect parse("fill stars") == exactly(:apprentice(:star))
 expect parse("") == :look
 expect parse("save Plan-2") == :save("plan-2")
 expect parse("LOAD 7") == :load("7")
@@ -47,8 +51,13 @@ test "no words can crash the parser" (first: Text, second: Text) {
 }
 
 fn check_spelling(line: Str) {
-  :act(action) = parse(line) else panic("the line is a move")
-  expect parse(spell(action)) == :act(action)
+  action: Action = match parse(line) {
+    :play(:exact(typed)) => typed
+    :play(:plain_blend) => :blend(none, none)  // It's saved so if it holds nothing back.
+    else => panic("the line is a move")
+  }
+
+  expect parse_saved(spell(action)) == action
 }
 
 test "every move that can be typed is spelled so that it reads back" {

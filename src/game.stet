@@ -20,7 +20,8 @@ pub table Day | title: Str | hours: Size {
   saturday    | "Saturday" | 3
 }
 
-// An amount of dough that's left out means as much as there is, or as will fit on a sheet.
+// An amount of dough that's left out means as much as there is, or as will fit on a sheet. A
+// blend with no amounts is the usual blend, whatever the orders are.
 pub type Action =
   | buy(Shape)
   | mix
@@ -174,8 +175,8 @@ fn Game.reroll(edit self, scraps: Size?) {
   @roll(scraps else min(@kitchen.bowl.squares, max_sheet_squares), 0)
 }
 
-// With no amounts this is the usual blend, which saved seasons rely on. To hold scraps back, the
-// session names an amount.
+// Saved seasons rely on the usual blend staying as it is. To hold scraps back,
+// `Season.play_as_typed` names an amount.
 fn Game.blend(edit self, scraps: Size?, fresh: Size?) {
   @check_ready_to_roll()
   if @kitchen.bowl.squares == 0 { fail kitchen.Refusal.too_few_scraps }

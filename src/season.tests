@@ -1,8 +1,8 @@
 test "a season remembers the moves that were accepted, and no others" {
   var season = Season(1)
-  season.act(:mix)
-  expect season.act(:market) fails game.Refusal.market_is_tomorrow
-  season.act(:sleep)
+  season.play_as_saved(:mix)
+  expect season.play_as_saved(:market) fails game.Refusal.market_is_tomorrow
+  season.play_as_saved(:sleep)
   expect season.moves == [:mix, :sleep]
   expect (season.game.day, season.game.kitchen.fresh) == (:saturday, 48)
 }

@@ -58,7 +58,7 @@ fn replay(take input: io.Reader) -> (Season, Text) {
     line = next_line(edit input)
     if line.starts_with(check_label) { return (season, with_check(body)) }
     action = parse_move(line, version, season.game) else fail Damaged {}
-    season.act(action) catch _ { fail Damaged {} }
+    season.play_as_saved(action) catch _ { fail Damaged {} }
     body.add("{line}\n")
   }
 }
@@ -75,8 +75,7 @@ fn parse_move(line: Str, version: Version, game: Game) -> Action? {
     return :lift((try sheet.cuts.get(place)).letter)
   }
 
-  command = commands.parse(line) catch _ { return none }
-  :act(action) = command else return none
+  action = commands.parse_saved(line) catch _ { return none }
   if commands.spell(action) == line { action } else { none }
 }
 

@@ -7,7 +7,7 @@ import ./game { Action, Game }
 import ./kitchen
 import ./reports
 import ./screens { money }
-import ./season { Season }
+import ./season { Season, TypedMove }
 import ./shapes { Spot }
 import ./sheet
 import ./shelf { Slot }
@@ -30,17 +30,17 @@ pub fn Session.welcome(self) -> Reply {
 pub fn Session.respond(edit self, line: Str) -> Reply {
   // A line is one action at most, and it costs nothing unless that action is accepted. Only `load`
   // can do otherwise, and it has a claim of its own.
-  claim Session.act.calls.size + Session.load.calls.size <= 1
-  claim identical(@season, old @season) or Session.act called or Session.load called
+  claim Session.play.calls.size + Session.load.calls.size <= 1
+  claim identical(@season, old @season) or Session.play called or Session.load called
   claim before Session.load(_, name) {
     last commands.parse returned command and command == :load(name)
   }
 
   // No move is dropped unless a file has just given it back, or the last line brought a warning.
   // A move or a save can end the game too, when the season is finished.
-  claim identical(@season, old @season) or Session.act called or is_safe_to_drop(old @season)
+  claim identical(@season, old @season) or Session.play called or is_safe_to_drop(old @season)
   claim if result.is_last {
-    Session.act called or Session.save called or is_safe_to_drop(old @season) or old @was_warned
+    Session.play called or Session.save called or is_safe_to_drop(old @season) or old @was_warned
   }
 
   claim if @was_warned { result.lines.last() == quit_warning }
@@ -62,7 +62,7 @@ pub fn Session.respond(edit self, line: Str) -> Reply {
   command = commands.parse(line) catch mistake { return Reply { lines: [mistake.message] } }
   game = @season.game
   match command {
-    :act(action) => @act(action)
+    :play(move) => @play(move)
     :look => then_status(game, screens.look(game))
     :orders => then_status(game, screens.orders(game))
     :cutters => then_status(game, screens.cutters(game))
@@ -84,19 +84,19 @@ fn then_status(game: Game, lines: [Text]) -> Reply {
   Reply { lines: lines + [screens.status(game)] }
 }
 
-fn Session.act(edit self, action: Action) -> Reply {
-  claim Season.act.calls.size <= 1
-  claim identical(@season, old @season) or Season.act returned _
+fn Session.play(edit self, move: TypedMove) -> Reply {
+  claim Season.play_as_saved.calls.size <= 1
+  claim identical(@season, old @season) or Season.play_as_saved returned _
 
   // By the time a move is answered, the season that it led to is written, or has lost its name.
   claim if @slot is not none {
-    after Season.act(_, _) returned _ {
+    after Season.play_as_saved(_, _) returned _ {
       any Slot.write(_, written) returned _ { identical(written, @season) }
     }
   }
 
   before = copy @season.game
-  holdback = @season.play(action) catch e {
+  holdback = @season.play_as_typed(move) catch e {
     message = match e {
       game.Refusal(refusal) => explain_refusal(refusal)
       kitchen.Refusal(refusal) => copy refusal.message
@@ -107,6 +107,7 @@ fn Session.act(edit self, action: Action) -> Reply {
   }
 
   stall = @season.game
+  action = @season.moves.last() else panic("the move was accepted")
   var lines = describe(action, before, stall)
   if holdback is some(fewer) { lines.insert(0, describe_holdback(fewer)) }
   if edit @slot is some(slot) {
