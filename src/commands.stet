@@ -21,17 +21,16 @@ pub type Name = Text where 1 <= it.size <= 20 and it.bytes.all(is_name_byte)
 
 fn is_name_byte(byte: u8) -> Bool { byte is 'a'..='z' | '0'..='9' | '-' }
 
-pub table Mistake | message: Str {
-  unknown_command | "I don't know that command. Type help for the list."
-  extra_words     | "That's more words than the command takes. Type help to see how it goes."
-  stamp_usage     | "Name a shape, a square and maybe a turn, as in: stamp star d2 left"
-  shape           | "The cutters are square, moon, star, rabbit and swan."
-  spot            | "Name a square by its column and row, as in d2."
-  turn            | "A cutter can point up, right, down or left."
-  amount          | "An amount of dough is a number of squares, from 1 to 64."
-  letter          | "Name a cut by its letter, as in: lift B"
-  name            | "A name is 1 to 20 letters, digits or hyphens, as in: save ann"
-}
+pub type Mistake =
+  | unknown_command
+  | extra_words
+  | stamp_usage
+  | shape
+  | spot
+  | turn
+  | amount
+  | letter
+  | name
 
 pub fn parse(line: Str) -> Command {
   lowered = line.lower_ascii()

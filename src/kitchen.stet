@@ -27,13 +27,7 @@ pub type Kitchen {
       + @marketed
       + @trashed
 
-pub table Refusal | message: Str {
-  board_in_use    | "There's a sheet on the board. Bake it first."
-  no_sheet        | "There's no sheet on the board. Roll one out first."
-  too_few_scraps  | "There aren't enough scraps in the bowl."
-  too_few_fresh   | "There isn't enough fresh dough. Mix a batch first."
-  sheet_size      | "A sheet takes from 4 to 64 squares of dough."
-}
+pub type Refusal = board_in_use | no_sheet | too_few_scraps | too_few_fresh | sheet_size
 
 pub fn squares_on(board: Sheet?) -> Size { board?.outline.size else 0 }
 

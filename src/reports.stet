@@ -1,9 +1,13 @@
-// The season's set pieces: its opening, each market day and its end.
+// Tells the player what has just happened: the opening, a move, a market day, a save or the end.
+import ./blending { Holdback }
+import ./commands { Name }
 import ./customers { Basket, Customer }
-import ./game { Game, season_weeks }
+import ./game { Action, Game, season_weeks }
+import ./kitchen
 import ./market { Market, walk_up_price }
 import ./orders { repeat_order, verdict }
 import ./screens { money, tally }
+import ./season { TypedMove }
 
 // These run from the best. The stall needs `cents` in the till at the end of the season.
 table Prize | cents: Int | title: Str {
@@ -25,6 +29,53 @@ pub fn opening(game: Game) -> List<Text> {
     "Type help for the rest.",
     "Type save NAME to keep your season, and load NAME to come back to it.",
     "",
+  ]
+}
+
+pub fn move(typed: TypedMove, holdback: Holdback?, before: Game, after: Game) -> List<Text> {
+  if typed is :exact(action) { return outcome(action, before, after) }
+  board = screens.board(after)
+  if holdback is some(fewer) { [held_back(fewer)] + board } else { board }
+}
+
+fn held_back(holdback: Holdback) -> Text {
+  scraps = holdback.held.with_noun("scrap")
+  "You hold back {scraps}, so that {holdback.customer.title} will enjoy this sheet."
+}
+
+fn outcome(action: Action, before: Game, after: Game) -> List<Text> {
+  match action {
+    :buy(shape) => screens.cutter(after, shape)
+    :mix => {
+      credit = if after.cents < 0 { " The miller puts it on your tab." } else { "" }
+      ["You mix {kitchen.batch_squares} squares of fresh dough.{credit}"]
+    }
+    :roll(_) | :reroll(_) | :blend(_, _) | :stamp(_, _, _) | :lift(_) => screens.board(after)
+    :apprentice(_) => {
+      added = after.kitchen.cookies_so_far()[before.kitchen.cookies_so_far().size..]
+      shapes = tally(added.map(cookie => cookie.shape))
+      ["Your apprentice squeezes in {shapes}, for {money(before.cents - after.cents)}."]
+        + screens.board(after)
+    }
+    :bake => baking(before, after)
+    :trash => ["You tip {before.kitchen.bowl.squares.with_noun("scrap")} into the trash."]
+    :sleep => if after.kitchen.bowl.squares == 0 {
+      ["You sleep, and dream of rabbits."]
+    } else {
+      ["You wrap up the scraps and sleep. By morning they've dried out a little."]
+    }
+    :market => market_day(before, after)
+  }
+}
+
+fn baking(before: Game, after: Game) -> List<Text> {
+  cookies = after.kitchen.rack[before.kitchen.rack.size..]
+  first = cookies.first() else return ["Nothing was cut, so the whole sheet goes in the bowl."]
+  scraps = after.kitchen.bowl.squares - before.kitchen.bowl.squares
+  shapes = tally(cookies.map(cookie => cookie.shape))
+  [
+    "Out of the oven, {screens.texture(first.toughness)}: {shapes}.",
+    "You put {scraps.with_noun("scrap")} in the bowl.",
   ]
 }
 
@@ -140,3 +191,19 @@ fn closing(game: Game) -> List<Text> {
 
   lines + ["To play this season again, use --seed {game.seed}."]
 }
+
+pub fn saved(name: Name, game: Game) -> Text {
+  "Saved as {name} (seed {game.seed}). Every move is kept from now on."
+}
+
+pub fn loaded(name: Name, game: Game) -> List<Text> {
+  ["Welcome back to {name} (seed {game.seed})."] + screens.look(game) + screens.orders(game)
+}
+
+pub fn not_kept(name: Name) -> Text {
+  "Couldn't save {name}. Type save and a new name to keep this season."
+}
+
+pub fn copy_gone(name: Name) -> Text { "The saved copy of {name} has gone or changed." }
+
+pub fn farewell(game: Game) -> Text { "You hang up your apron with {money(game.cents)}." }

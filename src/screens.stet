@@ -1,5 +1,6 @@
 // What the player sees of the stall.
 import ./blending
+import ./commands { Name }
 import ./customers { Basket }
 import ./dough { Texture, texture_of }
 import ./drawing
@@ -10,6 +11,8 @@ import ./shapes { Shape }
 
 // Where the notes beside a sheet start, clear of the widest one.
 const notes_column = 36
+
+pub const no_saved_seasons = "No saved seasons."
 
 pub fn money(cents: Int) -> Text {
   sign = if cents < 0 { "-" } else { "" }
@@ -105,6 +108,16 @@ pub fn dough_ledger(game: Game) -> List<Text> {
       + "{kitchen.trashed} in the trash"
       + if unused > 0 { ", {unused} still to use." } else { "." },
   ]
+}
+
+// A line in the list of seasons. `game` is none if the file can't be read.
+pub fn saved_season(name: Name, game: Game?) -> Text {
+  "{name}: {game.map(standing) else "can't be read"}"
+}
+
+fn standing(game: Game) -> Text {
+  if game.is_over() { return "finished with {money(game.cents)}" }
+  "week {game.week}, {game.day.title}, {money(game.cents)}"
 }
 
 pub fn help() -> List<Text> {

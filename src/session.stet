@@ -1,18 +1,14 @@
 // Answers each line that the player types.
 import io
-import ./blending { Holdback }
 import ./commands { Name }
-import ./drawing
-import ./game { Action, Game }
+import ./game { Game }
 import ./kitchen
+import ./refusals { quit_warning }
 import ./reports
-import ./screens { money }
+import ./screens
 import ./season { Season, TypedMove }
-import ./shapes { Spot }
 import ./sheet
 import ./shelf { Slot }
-
-const quit_warning = "This season isn't saved. Type save NAME, or quit again."
 
 pub data Reply { lines: List<Text>, is_last: Bool = false }
 
@@ -59,7 +55,10 @@ pub fn Session.respond(edit self, line: Str) -> Reply {
   claim before io.update(_, _, wait, _) { wait <= 5s }
 
   was_warned = replace(edit @was_warned, false)
-  command = commands.parse(line) catch mistake { return Reply { lines: [mistake.message] } }
+  command = commands.parse(line) catch mistake {
+    return Reply { lines: [refusals.of_line(mistake)] }
+  }
+
   game = @season.game
   match command {
     :play(move) => @play(move)
@@ -98,18 +97,16 @@ fn Session.play(edit self, move: TypedMove) -> Reply {
   before = copy @season.game
   holdback = @season.play_as_typed(move) catch e {
     message = match e {
-      game.Refusal(refusal) => explain_refusal(refusal)
-      kitchen.Refusal(refusal) => copy refusal.message
-      sheet.Refusal(refusal) => explain_sheet_refusal(refusal)
+      game.Refusal(refusal) => refusals.of_game(refusal)
+      kitchen.Refusal(refusal) => copy refusals.of_kitchen(refusal)
+      sheet.Refusal(refusal) => refusals.of_sheet(refusal)
     }
 
     return Reply { lines: [message] }
   }
 
   stall = @season.game
-  action = @season.moves.last() else panic("the move was accepted")
-  var lines = describe(action, before, stall)
-  if holdback is some(fewer) { lines.insert(0, describe_holdback(fewer)) }
+  lines = reports.move(move, holdback, before, stall)
   if edit @slot is some(slot) {
     slot.write(@season) catch _ {
       // The game stays open even after its last market, so that the player can save it.
@@ -126,18 +123,12 @@ fn Session.save(edit self, name: Name) -> Reply {
     if not slot.is_unchanged() { return Reply { lines: [@lose_name(name)] } }
   } else {
     @slot = shelf.create(name, @season) catch failure {
-      message = match failure {
-        :name_taken => "There's already a season called {name}."
-        :not_written => "Couldn't save {name}."
-      }
-
-      return Reply { lines: [message] }
+      return Reply { lines: [refusals.of_save(failure, name)] }
     }
   }
 
   stall = @season.game
-  saved = "Saved as {name} (seed {stall.seed}). Every move is kept from now on."
-  Reply { ..then_status(stall, [saved]), is_last: stall.is_over() }
+  Reply { ..then_status(stall, [reports.saved(name, stall)]), is_last: stall.is_over() }
 }
 
 fn Session.load(edit self, name: Name) -> Reply {
@@ -148,27 +139,19 @@ fn Session.load(edit self, name: Name) -> Reply {
     or (shelf.load(name) returned _ and @season.game.week <= 6)
 
   news = @check_saved_copy()
-  if @is_unsaved() {
-    return Reply { lines: news + ["This season isn't saved. Type save NAME first."] }
-  }
+  if @is_unsaved() { return Reply { lines: news + [refusals.load_warning] } }
 
   (season, slot) = shelf.load(name) catch failure {
-    message = match failure {
-      :no_such_season => "There's no season called {name}."
-      :unreadable => "The season called {name} can't be read."
-    }
-
-    return Reply { lines: [message] }
+    return Reply { lines: [refusals.of_load(failure, name)] }
   }
 
   if season.game.is_over() {
-    return Reply { lines: ["That season finished with {money(season.game.cents)}."] }
+    return Reply { lines: [refusals.finished_season(season.game.cents)] }
   }
 
   (@season, @slot) = (season, slot)
   stall = @season.game
-  greeting = "Welcome back to {name} (seed {stall.seed})."
-  then_status(stall, [greeting] + screens.look(stall) + screens.orders(stall))
+  then_status(stall, reports.loaded(name, stall))
 }
 
 fn Session.quit(edit self, was_warned: Bool) -> Reply {
@@ -178,7 +161,7 @@ fn Session.quit(edit self, was_warned: Bool) -> Reply {
     return Reply { lines: news + [quit_warning] }
   }
 
-  Reply { lines: ["You hang up your apron with {money(@season.game.cents)}."], is_last: true }
+  Reply { lines: [reports.farewell(@season.game)], is_last: true }
 }
 
 // Takes the season's name away if its file wouldn't give back every move, and returns the line that
@@ -187,7 +170,7 @@ fn Session.check_saved_copy(edit self) -> List<Text> {
   name = copy @slot?.name else return []
   if @season.moves.is_empty() or gives_back(name, @season) { return [] }
   @slot = none
-  ["The saved copy of {name} has gone or changed."]
+  [reports.copy_gone(name)]
 }
 
 fn gives_back(name: Name, mine: Season) -> Bool {
@@ -200,86 +183,17 @@ fn Session.is_unsaved(self) -> Bool { @slot is none and not @season.moves.is_emp
 // Returns the warning for the player.
 fn Session.lose_name(edit self, name: Name) -> Text {
   @slot = none
-  "Couldn't save {name}. Type save and a new name to keep this season."
+  reports.not_kept(name)
 }
 
 fn list_seasons(game: Game) -> Reply {
-  names = shelf.names() catch _ {
-    return Reply { lines: ["The seasons folder can't be read."] }
-  }
+  names = shelf.names() catch _ { return Reply { lines: [refusals.unreadable_folder] } }
 
-  lines = names.map(name => "{name}: {describe_saved(name)}")
-  then_status(game, if lines.is_empty() { ["No saved seasons."] } else { lines })
+  if names.is_empty() { return then_status(game, [screens.no_saved_seasons]) }
+  then_status(game, names.map(name => screens.saved_season(name, saved_game(name))))
 }
 
-fn describe_saved(name: Name) -> Text {
-  (season, _) = shelf.load(name) catch _ { return "can't be read" }
-  stall = season.game
-  if stall.is_over() { return "finished with {money(stall.cents)}" }
-  "week {stall.week}, {stall.day.title}, {money(stall.cents)}"
+fn saved_game(name: Name) -> Game? {
+  (season, _) = shelf.load(name) catch _ { return none }
+  season.game
 }
-
-fn describe(action: Action, before: Game, after: Game) -> List<Text> {
-  match action {
-    :buy(shape) => screens.cutter(after, shape)
-    :mix => {
-      credit = if after.cents < 0 { " The miller puts it on your tab." } else { "" }
-      ["You mix {kitchen.batch_squares} squares of fresh dough.{credit}"]
-    }
-    :roll(_) | :reroll(_) | :blend(_, _) | :stamp(_, _, _) | :lift(_) => screens.board(after)
-    :apprentice(_) => {
-      added = after.kitchen.cookies_so_far()[before.kitchen.cookies_so_far().size..]
-      shapes = screens.tally(added.map(cookie => cookie.shape))
-      ["Your apprentice squeezes in {shapes}, for {money(before.cents - after.cents)}."]
-        + screens.board(after)
-    }
-    :bake => describe_baking(before, after)
-    :trash => ["You tip {before.kitchen.bowl.squares.with_noun("scrap")} into the trash."]
-    :sleep => if after.kitchen.bowl.squares == 0 {
-      ["You sleep, and dream of rabbits."]
-    } else {
-      ["You wrap up the scraps and sleep. By morning they've dried out a little."]
-    }
-    :market => reports.market_day(before, after)
-  }
-}
-
-fn describe_holdback(holdback: Holdback) -> Text {
-  scraps = holdback.held.with_noun("scrap")
-  "You hold back {scraps}, so that {holdback.customer.title} will enjoy this sheet."
-}
-
-fn describe_baking(before: Game, after: Game) -> List<Text> {
-  cookies = after.kitchen.rack[before.kitchen.rack.size..]
-  first = cookies.first() else return ["Nothing was cut, so the whole sheet goes in the bowl."]
-  scraps = after.kitchen.bowl.squares - before.kitchen.bowl.squares
-  shapes = screens.tally(cookies.map(cookie => cookie.shape))
-  [
-    "Out of the oven, {screens.texture(first.toughness)}: {shapes}.",
-    "You put {scraps.with_noun("scrap")} in the bowl.",
-  ]
-}
-
-fn explain_refusal(refusal: game.Refusal) -> Text {
-  match refusal {
-    :no_cutter(shape) => "You don't have that cutter. To get it, type: buy {shape.name}"
-    :has_cutter(shape) => "You already have the {shape.name} cutter."
-    :cant_afford(shape) => "The {shape.name} cutter costs {money(shape.cutter_cents)}, in cash."
-    :no_gap => "Your apprentice can't find a gap that's big enough."
-    :out_of_hours(:friday) => "There's no time left today. Type sleep."
-    :out_of_hours(:saturday) => "There's no time left. Type market."
-    :market_is_today => "The market is today! Type market when you're ready."
-    :market_is_tomorrow => "The market is tomorrow. Type sleep first."
-    :season_is_over => "The season is over."
-  }
-}
-
-fn explain_sheet_refusal(refusal: sheet.Refusal) -> Text {
-  match refusal {
-    :hangs_off(spot) => "That would hang off the sheet{at_spot(spot)}."
-    :overlaps(spot) => "That would overlap another cookie{at_spot(spot)}."
-    :no_such_cut => "There's no such cut to lift."
-  }
-}
-
-fn at_spot(spot: Spot) -> Text { drawing.spot_name(spot).map(name => " at {name}") else "" }

@@ -3,6 +3,7 @@ import system { FakeDisk }
 import ./customers { Customer }
 import ./helpers { after_typing, say }
 import ./shapes { Shape, Turn }
+import ./drawing
 
 with Fs, Disk, FileInfo, FileControl = FakeDisk.new()
 
