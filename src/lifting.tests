@@ -7,7 +7,7 @@ import ./shapes { Shape, Turn }
 with Fs, Disk, FileInfo, FileControl = FakeDisk.new()
 
 fn shapes_cut(sitting: Session) -> List<Shape> {
-  sitting.season.game.kitchen.cookies_so_far().map(cookie => cookie.shape)
+  sitting.game().kitchen.cookies_so_far().map(cookie => cookie.shape)
 }
 
 test "a cut is lifted by its letter, or else it's the latest" {

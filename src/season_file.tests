@@ -36,7 +36,7 @@ test "a season that either version saved" {
   first = "Scraps and Sugar 1, seed 1\n{moves}\ncheck 43462399\n"
   second = "Scraps and Sugar 2, seed 1\n{moves}\ncheck c4e9ada9\n"
   season = read_back(each(first, second)) else panic("it can be read")
-  expect season == after_typing(moves).season
+  expect season == after_typing(moves).keeper.season
   expect encode(season) == second
   expect (screens.board(season.game) + [screens.status(season.game)]).join("\n") == """
          a b c d e f                    This sheet is melting (toughness 0).
@@ -74,7 +74,7 @@ test "a file with any one bit changed is refused" {
 }
 
 test "a file that's been edited is refused, even if its moves could be played" {
-  saved = encode(after_typing("mix\nbuy star\nsleep").season)
+  saved = encode(after_typing("mix\nbuy star\nsleep").keeper.season)
   edited = each(
     saved + "\n",
     saved + "market\n",

@@ -1,49 +1,51 @@
-// Answers each line that the player types.
+// Routes each line that the player types, and puts its answer together.
 import io
 import ./commands { Name }
 import ./game { Game }
+import ./keeper { FileChanged, Finished, Keeper, Unsaved, is_safe_to_drop }
 import ./kitchen
-import ./refusals { quit_warning }
+import ./refusals
 import ./reports
 import ./screens
-import ./season { Season, TypedMove }
+import ./season { TypedMove }
 import ./sheet
-import ./shelf { Slot }
+import ./shelf { LoadFailure, SaveFailure, Slot }
 
 pub data Reply { lines: List<Text>, is_last: Bool = false }
 
-// `slot` is where each move is written, while the season has a name.
 // `was_warned` is true if the last line was a `quit` that didn't go through.
-pub type Session { pub readonly season: Season, slot: Slot? = none, was_warned: Bool = false }
+pub type Session { pub readonly keeper: Keeper, was_warned: Bool = false }
 
-pub fn Session.new(seed: u32) -> Session { Session { season: Season(seed) } }
+pub fn Session.new(seed: u32) -> Session { Session { keeper: Keeper(seed) } }
+
+pub fn Session.game(self) -> read Game { @keeper.season.game }
 
 pub fn Session.welcome(self) -> Reply {
-  game = @season.game
-  then_status(game, reports.opening(game) + screens.orders(game))
+  @then_status(reports.opening(@game()) + screens.orders(@game()))
 }
 
 pub fn Session.respond(edit self, line: Str) -> Reply {
   // A line is one action at most, and it costs nothing unless that action is accepted. Only `load`
   // can do otherwise, and it has a claim of its own.
-  claim Session.play.calls.size + Session.load.calls.size <= 1
-  claim identical(@season, old @season) or Session.play called or Session.load called
-  claim before Session.load(_, name) {
+  spec season = old @keeper.season
+  claim Keeper.play.calls.size + Keeper.load.calls.size <= 1
+  claim identical(@keeper.season, season) or Keeper.play called or Keeper.load called
+  claim before Keeper.load(_, name) {
     last commands.parse returned command and command == :load(name)
   }
 
   // No move is dropped unless a file has just given it back, or the last line brought a warning.
   // A move or a save can end the game too, when the season is finished.
-  claim identical(@season, old @season) or Session.play called or is_safe_to_drop(old @season)
+  claim identical(@keeper.season, season) or Keeper.play called or is_safe_to_drop(season)
   claim if result.is_last {
-    Session.play called or Session.save called or is_safe_to_drop(old @season) or old @was_warned
+    Keeper.play called or Keeper.save called or is_safe_to_drop(season) or old @was_warned
   }
 
-  claim if @was_warned { result.lines.last() == quit_warning }
+  claim if @was_warned { result.lines.last() == refusals.quit_warning }
 
   // Nothing is written until the player saves.
   claim never uses files except [files.read, shelf.create, Slot.write]
-  claim if old @slot is none { Slot.write never called }
+  claim if old @keeper.slot is none { Slot.write never called }
   claim before shelf.create(name, _) {
     last commands.parse returned command and command == :save(name)
   }
@@ -55,142 +57,87 @@ pub fn Session.respond(edit self, line: Str) -> Reply {
   claim before io.update(_, _, wait, _) { wait <= 5s }
 
   was_warned = replace(edit @was_warned, false)
-  command = commands.parse(line) catch mistake {
-    return Reply { lines: [refusals.of_line(mistake)] }
-  }
-
-  game = @season.game
+  command = commands.parse(line) catch mistake { return refuse(refusals.of_line(mistake)) }
   match command {
     :play(move) => @play(move)
-    :look => then_status(game, screens.look(game))
-    :orders => then_status(game, screens.orders(game))
-    :cutters => then_status(game, screens.cutters(game))
+    :look => @then_status(screens.look(@game()))
+    :orders => @then_status(screens.orders(@game()))
+    :cutters => @then_status(screens.cutters(@game()))
     :save(name) => @save(name)
     :load(name) => @load(name)
-    :seasons => list_seasons(game)
+    :seasons => @list_seasons()
     :help => Reply { lines: screens.help() }
     :quit => @quit(was_warned)
   }
 }
 
-spec fn is_safe_to_drop(mine: Season) -> Bool {
-  mine.moves.is_empty() or any shelf.load(_) returned found {
-    found.0.game.seed == mine.game.seed and mine.moves.is_prefix_of(found.0.moves)
-  }
+fn Session.then_status(self, lines: [Text]) -> Reply {
+  Reply { lines: lines + [screens.status(@game())] }
 }
 
-fn then_status(game: Game, lines: [Text]) -> Reply {
-  Reply { lines: lines + [screens.status(game)] }
-}
+fn refuse(reason: Str) -> Reply { Reply { lines: [reason] } }
 
 fn Session.play(edit self, move: TypedMove) -> Reply {
-  claim Season.play_as_saved.calls.size <= 1
-  claim identical(@season, old @season) or Season.play_as_saved returned _
-
-  // By the time a move is answered, the season that it led to is written, or has lost its name.
-  claim if @slot is not none {
-    after Season.play_as_saved(_, _) returned _ {
-      any Slot.write(_, written) returned _ { identical(written, @season) }
+  before = copy @game()
+  played = @keeper.play(move) catch e {
+    return match e {
+      game.Refusal(refusal) => refuse(refusals.of_game(refusal))
+      kitchen.Refusal(refusal) => refuse(refusals.of_kitchen(refusal))
+      sheet.Refusal(refusal) => refuse(refusals.of_sheet(refusal))
     }
   }
 
-  before = copy @season.game
-  holdback = @season.play_as_typed(move) catch e {
-    message = match e {
-      game.Refusal(refusal) => refusals.of_game(refusal)
-      kitchen.Refusal(refusal) => copy refusals.of_kitchen(refusal)
-      sheet.Refusal(refusal) => refusals.of_sheet(refusal)
-    }
+  lines = reports.move(move, played.holdback, before, @game())
+  reply = if @game().is_over() { Reply { lines, is_last: true } } else { @then_status(lines) }
+  name = played.lost_name else return reply
 
-    return Reply { lines: [message] }
-  }
-
-  stall = @season.game
-  lines = reports.move(move, holdback, before, stall)
-  if edit @slot is some(slot) {
-    slot.write(@season) catch _ {
-      // The game stays open even after its last market, so that the player can save it.
-      report = if stall.is_over() { lines } else { lines + [screens.status(stall)] }
-      return Reply { lines: report + [@lose_name(slot.name)] }
-    }
-  }
-
-  if stall.is_over() { Reply { lines, is_last: true } } else { then_status(stall, lines) }
+  // The game stays open even after its last market, so that the player can save it.
+  Reply { lines: reply.lines + [reports.not_kept(name)], is_last: false }
 }
 
 fn Session.save(edit self, name: Name) -> Reply {
-  if @slot is some(slot) and slot.name == name {
-    if not slot.is_unchanged() { return Reply { lines: [@lose_name(name)] } }
-  } else {
-    @slot = shelf.create(name, @season) catch failure {
-      return Reply { lines: [refusals.of_save(failure, name)] }
+  @keeper.save(name) catch e {
+    return match e {
+      SaveFailure(failure) => refuse(refusals.of_save(failure, name))
+      FileChanged(_) => refuse(reports.not_kept(name))
     }
   }
 
-  stall = @season.game
-  Reply { ..then_status(stall, [reports.saved(name, stall)]), is_last: stall.is_over() }
+  Reply { ..@then_status([reports.saved(name, @game())]), is_last: @game().is_over() }
 }
 
 fn Session.load(edit self, name: Name) -> Reply {
-  // Unsaved moves are never thrown away, and a finished season is never taken up.
-  claim if old @slot is none and (old @season.moves).size > 0 { identical(self, old self) }
-  claim identical(self, old self)
-    or (identical(self, Session { ..old self, slot: none }) and not is_safe_to_drop(@season))
-    or (shelf.load(name) returned _ and @season.game.week <= 6)
-
-  news = @check_saved_copy()
-  if @is_unsaved() { return Reply { lines: news + [refusals.load_warning] } }
-
-  (season, slot) = shelf.load(name) catch failure {
-    return Reply { lines: [refusals.of_load(failure, name)] }
+  @keeper.load(name) catch e {
+    return match e {
+      Unsaved(unsaved) => warn(unsaved, refusals.load_warning)
+      LoadFailure(failure) => refuse(refusals.of_load(failure, name))
+      Finished(finished) => refuse(refusals.finished_season(finished.cents))
+    }
   }
 
-  if season.game.is_over() {
-    return Reply { lines: [refusals.finished_season(season.game.cents)] }
-  }
-
-  (@season, @slot) = (season, slot)
-  stall = @season.game
-  then_status(stall, reports.loaded(name, stall))
+  @then_status(reports.loaded(name, @game()))
 }
 
 fn Session.quit(edit self, was_warned: Bool) -> Reply {
-  news = @check_saved_copy()
-  if @is_unsaved() and not was_warned {
-    @was_warned = true
-    return Reply { lines: news + [quit_warning] }
+  @keeper.prepare_to_leave() catch unsaved {
+    if not was_warned {
+      @was_warned = true
+      return warn(unsaved, refusals.quit_warning)
+    }
   }
 
-  Reply { lines: [reports.farewell(@season.game)], is_last: true }
+  Reply { lines: [reports.farewell(@game())], is_last: true }
 }
 
-// Takes the season's name away if its file wouldn't give back every move, and returns the line that
-// says so, if there is one. It doesn't matter if another game has played on.
-fn Session.check_saved_copy(edit self) -> List<Text> {
-  name = copy @slot?.name else return []
-  if @season.moves.is_empty() or gives_back(name, @season) { return [] }
-  @slot = none
-  [reports.copy_gone(name)]
+fn warn(unsaved: Unsaved, warning: Str) -> Reply {
+  name = unsaved.lost_name else return refuse(warning)
+  Reply { lines: [reports.copy_gone(name), warning] }
 }
 
-fn gives_back(name: Name, mine: Season) -> Bool {
-  (saved, _) = shelf.load(name) catch _ { return false }
-  saved.game.seed == mine.game.seed and saved.moves.starts_with(mine.moves)
-}
-
-fn Session.is_unsaved(self) -> Bool { @slot is none and not @season.moves.is_empty() }
-
-// Returns the warning for the player.
-fn Session.lose_name(edit self, name: Name) -> Text {
-  @slot = none
-  reports.not_kept(name)
-}
-
-fn list_seasons(game: Game) -> Reply {
-  names = shelf.names() catch _ { return Reply { lines: [refusals.unreadable_folder] } }
-
-  if names.is_empty() { return then_status(game, [screens.no_saved_seasons]) }
-  then_status(game, names.map(name => screens.saved_season(name, saved_game(name))))
+fn Session.list_seasons(self) -> Reply {
+  names = shelf.names() catch _ { return refuse(refusals.unreadable_folder) }
+  if names.is_empty() { return @then_status([screens.no_saved_seasons]) }
+  @then_status(names.map(name => screens.saved_season(name, saved_game(name))))
 }
 
 fn saved_game(name: Name) -> Game? {

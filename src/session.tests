@@ -41,8 +41,8 @@ fn typed(move: Move) -> Text {
 }
 
 // An overlap or an overhang would hide part of a cut, or add to the sheet.
-fn check_drawing(stall: Game) {
-  sheet = stall.kitchen.board else return
+fn check_drawing(game: Game) {
+  sheet = game.kitchen.board else return
   picture = drawing.sheet_lines(sheet)[1..].join("\n")
   var squares = picture.count(".")
   for each in sheet.cuts {
@@ -55,8 +55,8 @@ fn check_drawing(stall: Game) {
 }
 
 // The ledger's first number is the dough that was mixed, and the others are where it is.
-fn check_ledger(stall: Game, batches: Int) {
-  numbers = screens.dough_ledger(stall)[0].words().filter_map(word => word.to_int())
+fn check_ledger(game: Game, batches: Int) {
+  numbers = screens.dough_ledger(game)[0].words().filter_map(word => word.to_int())
   expect numbers[0] == 48 * batches
   expect numbers[1..].sum() == 48 * batches
 }
@@ -80,17 +80,17 @@ test "whatever is played, the sheet, the ledger and the takings add up" (seed: u
   var sitting = Session(seed), batches = 0
   script = moves.map(typed).join("\n")
   for line in script.lines() {
-    cents_before = sitting.season.game.cents
+    cents_before = sitting.game().cents
     reply = sitting.respond(line)
     if reply.lines[0] == "MARKET DAY" {
-      check_takings(reply.lines, cents_before, sitting.season.game.cents)
+      check_takings(reply.lines, cents_before, sitting.game().cents)
     }
 
     if reply.lines[0].starts_with("You mix") { batches += 1 }
-    check_drawing(sitting.season.game)
-    check_ledger(sitting.season.game, batches)
-    expect Set.of(sitting.season.game.orders.map(order => order.customer)).size
-      == sitting.season.game.orders.size
+    check_drawing(sitting.game())
+    check_ledger(sitting.game(), batches)
+    expect Set.of(sitting.game().orders.map(order => order.customer)).size
+      == sitting.game().orders.size
   }
 }
 
@@ -103,7 +103,7 @@ test "a season that's put away after every line goes on as if it never was" (
   script = moves.map(typed).join("\n")
   for line in script.lines() {
     var resumed = after_typing("load ann", seed +% 1)
-    expect resumed.season == unbroken.season
+    expect resumed.keeper.season == unbroken.keeper.season
 
     reply = unbroken.respond(line)
     expect resumed.respond(line) == reply
@@ -132,7 +132,7 @@ test "all season, what's said about who leaves and who's new is true" (
 ) {
   var sitting = Session(seed), met = List<Customer>(), gone = List<Customer>()
   for week in weeks {
-    regulars = sitting.season.game.orders.map(order => order.customer)
+    regulars = sitting.game().orders.map(order => order.customer)
     expect not regulars.is_empty()
     expect not regulars.any(customer => gone.has(customer))
     met.extend(regulars)
@@ -140,12 +140,12 @@ test "all season, what's said about who leaves and who's new is true" (
     for line in week.text.lines() + ["sleep"] { _ = sitting.respond(line) }
     report = sitting.respond("market").lines
     expect report[0] == "MARKET DAY"
-    if sitting.season.game.is_over() { break }
+    if sitting.game().is_over() { break }
 
     gone.append(named_in(report, "won't be back"))
     newcomers = named_in(report, "a new regular")
     expect not newcomers.any(customer => met.has(customer))
-    expect Set.of(sitting.season.game.orders.map(order => order.customer))
+    expect Set.of(sitting.game().orders.map(order => order.customer))
       == Set.of(regulars.filter(customer => not gone.has(customer)) + newcomers)
   }
 }
