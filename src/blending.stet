@@ -3,7 +3,7 @@ import ./customers { Basket, Customer, opinion_by_toughness }
 import ./dough { Dough }
 import ./game { Game }
 import ./kitchen { Kitchen }
-import ./rules { blend_squares, blend_toughness, usual_scraps }
+import ./blend_terms { blend_squares, blend_toughness, usual_scraps }
 
 // Scraps are never held back if that would leave a smaller sheet than this.
 pub const worthwhile_squares = 32

@@ -1,6 +1,7 @@
 // The stall: its money, its cutters and its hours, and what each of the player's actions costs.
 import random
 import ./apprentice
+import ./blend_terms
 import ./customers { Customer, Order }
 import ./kitchen { Kitchen, cuts_on }
 import ./market { Market }
@@ -104,9 +105,9 @@ pub fn Game.act(edit self, action: Action) {
 
   // A blend takes the scraps that it's given, or the usual number, and fresh dough tops it up.
   claim if action is :blend(amount, none) {
-    scraps = amount else rules.usual_scraps(old @kitchen)
-    succeeds == rules.can_blend(old self, scraps)
-      and if succeeds { rules.has_blended(scraps, old @kitchen, @kitchen) }
+    scraps = amount else blend_terms.usual_scraps(old @kitchen)
+    succeeds == blend_terms.can_blend(old self, scraps)
+      and if succeeds { blend_terms.has_blended(scraps, old @kitchen, @kitchen) }
   }
 
   // The dough, the cookies and the money carry over from each action to the next.

@@ -3,7 +3,7 @@
 import ./blending { Holdback }
 import ./game { Action, Game }
 import ./kitchen { squares_on }
-import ./rules
+import ./blend_terms { blend_toughness, can_blend, has_blended, pleases, usual_scraps }
 
 // A plain blend isn't an action yet, since how many scraps it takes depends on the week's orders.
 pub type TypedMove = plain_blend | exact(Action)
@@ -40,10 +40,10 @@ pub fn Season.play_as_saved(edit self, action: Action) {
 pub fn Season.play_as_typed(edit self, move: TypedMove) -> Holdback? {
   // A plain blend is accepted just when the usual blend would be, and is never tougher.
   spec kitchen = old @game.kitchen
-  spec usual = rules.usual_scraps(kitchen)
-  claim if move is :plain_blend { succeeds == rules.can_blend(old @game, usual) }
+  spec usual = usual_scraps(kitchen)
+  claim if move is :plain_blend { succeeds == can_blend(old @game, usual) }
   claim if succeeds and move is :plain_blend {
-    @game.kitchen.board is some(sheet) and sheet.toughness <= rules.blend_toughness(kitchen, usual)
+    @game.kitchen.board is some(sheet) and sheet.toughness <= blend_toughness(kitchen, usual)
   }
 
   // Only a plain blend holds anything back, and what the player is told about it is true.
@@ -53,8 +53,8 @@ pub fn Season.play_as_typed(edit self, move: TypedMove) -> Holdback? {
 
   claim if succeeds and result is some(told) {
     told.held > 0
-      and rules.has_blended(usual - told.held, kitchen, @game.kitchen)
-      and rules.pleases(told.customer, @game.kitchen)
+      and has_blended(usual - told.held, kitchen, @game.kitchen)
+      and pleases(told.customer, @game.kitchen)
       and squares_on(@game.kitchen.board) >= 32
   }
 
@@ -70,7 +70,11 @@ pub fn Season.play_as_typed(edit self, move: TypedMove) -> Holdback? {
 
   holdback = blending.holdback(@game)
   if holdback is some(fewer) {
-    proof rules.fewer_scraps_are_no_tougher(@game.kitchen, fewer.scraps, fewer.scraps + fewer.held)
+    proof blend_terms.fewer_scraps_are_no_tougher(
+      @game.kitchen,
+      fewer.scraps,
+      fewer.scraps + fewer.held,
+    )
   }
 
   @play_as_saved(:blend(holdback?.scraps, none))
