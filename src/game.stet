@@ -1,15 +1,14 @@
 // The stall: its money, its cutters and its hours, and what each of the player's actions costs.
 import random
 import ./apprentice
-import ./blend_terms
 import ./customers { Customer, Order }
 import ./kitchen { Kitchen, cuts_on }
 import ./market { Market }
-import ./orders { carries_orders_over, first_orders, has_one_each, leavers, next_orders }
+import ./orders { first_orders, has_one_each, leavers, next_orders }
 import ./rolling { max_sheet_squares }
 import ./rules
 import ./shapes { Cut, Shape, Spot, Turn }
-import ./sheet { Letter, adds_just, lifts_just, only_adds, place_to_lift }
+import ./sheet { Letter, only_adds }
 
 pub const season_weeks = 6
 pub const starting_cents = 2000
@@ -74,63 +73,25 @@ pub fn Game.is_over(self) -> Bool { @week > season_weeks }
 pub fn Game.forecast(self) -> Market { market.sell(@kitchen.cookies_so_far(), @orders) }
 
 pub fn Game.act(edit self, action: Action) {
-  // An action that's refused costs nothing.
-  claim if fails { identical(self, old self) }
+  // What's accepted, and what it then does.
+  claim if fails { rules.costs_nothing(old self, self) }
+  claim rules.is_never_stuck(action, succeeds, old self)
+  claim rules.stamps_what_fits(action, succeeds, old self, self)
+  claim rules.lifts_what_is_named(action, succeeds, old self, self)
+  claim rules.blends_as_asked(action, succeeds, old self, self)
 
-  // The player is never stuck: with no money, dough or time, they can still finish the week.
-  claim if old @week <= 6 and rules.moves_on(action, old self) { succeeds }
-
-  // A cut goes where the player says, whenever it fits there, and the one they name is lifted.
-  spec cuts = cuts_on(old @kitchen.board)
-  claim if action is :stamp(shape, spot, turn) {
-    succeeds
-      == (not (old self).is_over()
-        and (old @cutters).has(shape)
-        and old @kitchen.board is some(sheet)
-        and sheet.fits(Cut(shape, turn, spot)))
-  }
-
-  claim if succeeds and action is :stamp(shape, spot, turn) {
-    adds_just(Cut(shape, turn, spot), cuts, cuts_on(@kitchen.board))
-  }
-
-  claim if action is :lift(letter) {
-    succeeds == (old @week <= 6 and place_to_lift(letter, cuts) is not none)
-      and if succeeds { lifts_just(letter, cuts, cuts_on(@kitchen.board)) }
-  }
-
-  // A cut keeps its letter until it's lifted or baked, and a new one takes the first that's free.
-  // So the apprentice only adds to the player's cuts.
-  claim if action is not :lift(_) | :bake { only_adds(cuts, cuts_on(@kitchen.board)) }
-
-  // A blend takes the scraps that it's given, or the usual number, and fresh dough tops it up.
-  claim if action is :blend(amount, none) {
-    scraps = amount else blend_terms.usual_scraps(old @kitchen)
-    succeeds == blend_terms.can_blend(old self, scraps)
-      and if succeeds { blend_terms.has_blended(scraps, old @kitchen, @kitchen) }
-  }
-
-  // The dough, the cookies and the money carry over from each action to the next.
+  // What carries over from each action to the next.
+  claim if succeeds { rules.keeps_cuts(action, old @kitchen, @kitchen) }
   claim if succeeds { rules.keeps_dough(action, old @kitchen, @kitchen) }
   claim if succeeds { rules.keeps_toughness(action, old @kitchen, @kitchen) }
   claim if succeeds { rules.keeps_cookies(action, old @kitchen, @kitchen) }
+  claim if succeeds { rules.keeps_accounts(action, old self, self) }
 
-  claim if succeeds {
-    @cents == old @cents + rules.earnings(action, old self, self)
-  }
-
-  // The market gets the whole rack and every order, and nothing else changes an order.
-  claim if succeeds and action is :market {
-    @last_market == market.sell(old @kitchen.rack, old @orders)
-      and @last_market is some(sales)
-      and carries_orders_over(sales.baskets, @orders)
-      and rules.is_fair_to_regulars(sales.baskets, @orders)
-  } else {
-    @orders == old @orders
-  }
-
-  // Nobody who leaves is forgotten, and nobody else counts as lost.
-  claim rules.remembers_who_left(old self, self)
+  // The market and the customers.
+  claim if succeeds { rules.sells_the_rack(action, old self, self) }
+  claim if succeeds { rules.renews_orders(action, old self, self) }
+  claim if succeeds { rules.is_fair_to_regulars(action, self) }
+  claim if succeeds { rules.remembers_who_left(old self, self) }
 
   if @is_over() { fail Refusal.season_is_over }
   match action {

@@ -84,12 +84,7 @@ pub fn Kitchen.roll(edit self, scraps: Size, fresh: Size, seed: Int) {
     squares_on(@board) == scraps + fresh and @fresh == old @fresh - fresh
   }
 
-  // A sheet of scraps is tougher than they were, and a blend keeps all of their toughness.
-  claim if succeeds and scraps > 0 and @board is some(sheet) {
-    (fresh > 0 or sheet.toughness > old @bowl.toughness)
-      and sheet.toughness * (scraps + fresh) > old @bowl.toughness * scraps
-  }
-
+  // The scraps toughen by 10, and share that with the whole sheet.
   claim if succeeds and @board is some(sheet) {
     sheet.toughness == (scraps * (old @bowl.toughness + 10)).ceil_div(scraps + fresh)
   }
