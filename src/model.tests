@@ -1,4 +1,4 @@
-// Plays generated games beside a plain model, which is written from NOTES.md and calls none of the
+// Plays generated games beside a plain model, which is written from the rules and calls none of the
 // game's code. It has no geometry or customers, so it's told what fitted and what the market paid.
 import ./game { Action, Game }
 import ./shapes { Cut, Shape, Spot, Turn }

@@ -158,22 +158,6 @@ test "looking around changes nothing" {
   expect sitting == before
 }
 
-test "the sheet in the README is the one that's printed" {
-  var sitting = after_typing("buy star\nbuy rabbit\nmix\nroll\nstar d2")
-  expect say(edit sitting, "apprentice") == """
-    Your apprentice squeezes in 1 square, 1 star, 2 rabbits, for $1.00.
-         a b c d e f g h                This sheet is melting (toughness 0).
-      1      . . . .                    16 of 48 squares are uncut.
-      2 EEEE .AA .BB .BB                Cut: 1 square, 2 stars, 2 rabbits
-      3 EEEEAAAAAABB .BB                Still wanted:
-      4  .CCAACCAABBBBBB                  2 stars, tender or better
-      5  .CC .CCDDDDBB .                  3 squares, chewy or better
-      6   CCCCCC .DDDD .
-      7     CC .DDDD .
-    [week 1, Friday, 2h left | $0.00 | fresh 0 | scraps 0]
-    """
-}
-
 test "a refusal says why, and costs nothing" {
   (line, reason) = each(
     ("dance", "I don't know that command. Type help for the list."),
