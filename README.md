@@ -135,8 +135,8 @@ While another game is in the middle of saving, a command waits its turn for five
 up. A `save` then changes nothing, so you can try again. A move stands, like any other that can't be written.
 
 Each season is the file `seasons/NAME.stall` under the working folder. It holds the seed, your moves and a
-checksum, and loading plays the moves again. Older saved seasons still load, with the same cuts and dough,
-and their next move rewrites them in today's form.
+checksum, and loading plays the moves again. Older saved seasons still load, with the same dough and the
+same cuts, lettered as they would be today, and their next move rewrites them in today's form.
 
 ## What's proved
 These hold for every action, in any game. Each names where to find its claim. One that begins with `rules.` is

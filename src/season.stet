@@ -1,9 +1,9 @@
 // A game together with the moves that led to it. A seed always gives the same game, so the seed and
 // the moves are all that it takes to come back to one.
+import ./blend_terms { blend_toughness, can_blend, has_blended, pleases, usual_scraps }
 import ./blending { Holdback }
 import ./game { Action, Game }
 import ./kitchen { squares_on }
-import ./blend_terms { blend_toughness, can_blend, has_blended, pleases, usual_scraps }
 
 // A plain blend isn't an action yet, since how many scraps it takes depends on the week's orders.
 pub type TypedMove = plain_blend | exact(Action)
