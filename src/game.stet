@@ -106,7 +106,12 @@ pub fn Game.act(edit self, action: Action) {
     :bake => @kitchen.bake()
     :trash => @kitchen.trash_scraps()
     :sleep => @sleep()
-    :market => @go_to_market()
+    :market => {
+      @go_to_market()
+
+      // Without this step, the search for that claim opens every other action, and can run out.
+      prove rules.remembers_who_left(old self, self)
+    }
   }
 }
 
